@@ -79,9 +79,21 @@ pub table Element | symbol: Str | mass: Mass {
 
 pub fn Element.from_symbol(symbol: [u8]) -> Element? {
   claim if result is some(found) { found.symbol.bytes == symbol }
-  claim every element: Element { if element.symbol.bytes == symbol { result is not none } }
+  claim every element: Element {
+    if element.symbol.bytes == symbol { result is not none }
+  }
 
   Element.all.first_where(element => element.symbol.bytes == symbol)
+}
+
+pub proof fn symbols_differ(a: Element, b: Element) {
+  claim if a.symbol.bytes == b.symbol.bytes { a == b }
+}
+
+pub proof fn symbol_shape(element: Element) {
+  spec symbol = element.symbol.bytes
+  claim 1 <= symbol.size <= 2 and 'A' <= symbol[0] <= 'Z'
+  claim if symbol.size == 2 { 'a' <= symbol[1] <= 'z' }
 }
 
 test "the symbols are in order" {
