@@ -1,6 +1,10 @@
-// Prints each formula on the command line as it's understood.
+// Prints each formula on the command line in Hill notation, with its mass.
+import ./composition { Composition }
 import ./formula
 
 fn main() {
-  for argument in Env.args() { Console.print(formula.parse(argument).write()) }
+  for argument in Env.args() {
+    atoms = Composition.of(formula.parse(argument))
+    Console.print("{atoms.hill_formula().write()} {atoms.mass()}")
+  }
 }
