@@ -33,6 +33,10 @@ pub fn Composition.add(edit self, other: Composition, copies: Int) {
 
 // True if something could be made of this: it has an atom, and no count is negative.
 pub fn Composition.is_possible(self) -> Bool {
+  claim result
+    == ((every element: Element { @count(element) >= 0 })
+      and (any element: Element { @count(element) > 0 }))
+
   Element.all.all(element => @count(element) >= 0)
     and Element.all.any(element => @count(element) > 0)
 }

@@ -1,10 +1,13 @@
-// Prints each formula on the command line in Hill notation, with its mass.
+// Prints the singly charged positive ions of each formula on the command line.
+import io
 import ./composition { Composition }
 import ./formula
+import ./ions
+import ./report
 
 fn main() {
   for argument in Env.args() {
-    atoms = Composition.of(formula.parse(argument))
-    Console.print("{atoms.hill_formula().write()} {atoms.mass()}")
+    compound = Composition.of(formula.parse(argument))
+    io.write_stdout(report.ion_table(ions.expected(compound, 1, :positive)))
   }
 }

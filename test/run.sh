@@ -2,4 +2,4 @@
 # Tests the output and exit codes of the built program, $PROGRAM. It runs in an empty folder.
 set -eu
 
-test "$("$PROGRAM" C1H4)" = "CH4 16.031300128"
+"$PROGRAM" C8H10N4O2 | grep -q '^\[M+H\]+ *C8H11N4O2 *195.08765$'
