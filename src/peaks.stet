@@ -1,0 +1,68 @@
+// Observed peaks, and matching an expected m/z against them.
+import ./ions { Mz }
+
+// Parts per million of the expected m/z.
+pub type Ppm = Decimal(2)
+pub type Tolerance = Ppm where 0 < it <= 1_000_000, "must be from 0.01 to 1000000"
+
+// The number of a Ppm's units that make up the whole of the expected m/z.
+const ppm_units_in_whole = 100_000_000
+
+// The intensity is only shown, so it's kept as it was written.
+pub data Peak { mz: Mz, intensity: Text? }
+
+// The error is positive if the peak is above the expected m/z.
+pub data Hit { peak: Peak, error: Ppm }
+
+pub type PeakList { pub readonly peaks: List<Peak> }
+  claim every i in 0..@peaks.size {
+    every j in i..@peaks.size { @peaks[i].mz <= @peaks[j].mz }
+  }
+
+pub fn PeakList.new(take peaks: List<Peak>) -> PeakList {
+  claim is_permutation(result.peaks, old peaks)
+
+  peaks.sort_by_int(peak => peak.mz.units)
+  PeakList { peaks }
+}
+
+// |observed - expected| / expected * 1,000,000 <= tolerance, with nothing rounded.
+pub spec fn is_within(observed: Mz, expected: Mz, tolerance: Tolerance) -> Bool {
+  distance = max(observed.units - expected.units, expected.units - observed.units)
+  distance * 1_000_000 * 100 <= tolerance.units * expected.units
+}
+
+// True if `error` is (observed - expected) / expected * 1,000,000, to the nearest hundredth.
+pub spec fn is_error_of(error: Ppm, observed: Mz, expected: Mz) -> Bool {
+  slack = error.units * expected.units - (observed.units - expected.units) * 1_000_000 * 100
+  -expected.units <= 2 * slack <= expected.units
+}
+
+// Returns every peak within the tolerance, lowest m/z first.
+pub fn PeakList.hits(self, expected: Mz, tolerance: Tolerance) -> List<Hit> {
+  claim every hit in result {
+    @peaks.has(hit.peak) and is_within(hit.peak.mz, expected, tolerance)
+  }
+
+  claim every peak in @peaks {
+    if is_within(peak.mz, expected, tolerance) {
+      any hit in result { hit.peak == peak }
+    }
+  }
+
+  claim every hit in result { is_error_of(hit.error, hit.peak.mz, expected) }
+
+  // Rounding never makes a hit look as if it's out of tolerance.
+  claim every hit in result { -tolerance <= hit.error <= tolerance }
+
+  margin = expected.mul_div(tolerance.units, ppm_units_in_whole, :floor) else never
+  start = @peaks.partition_point(peak => expected - peak.mz > margin)
+  end = @peaks.partition_point(peak => peak.mz - expected <= margin)
+  @peaks[start..end].map(peak => Hit { peak, error: error_of(peak.mz, expected) })
+}
+
+fn error_of(observed: Mz, expected: Mz) -> Ppm {
+  units = (observed - expected).units.mul_div(ppm_units_in_whole, expected.units, :half_even)
+    else panic("a hit's error is at most a million ppm")
+  Ppm.units(units)
+}
