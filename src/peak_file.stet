@@ -1,0 +1,108 @@
+// Reads a peak list, which has a peak on each line.
+import csv
+import ./elements { Mass }
+import ./ions { Mz }
+import ./peaks { Peak, PeakList }
+
+pub data BadLine { line: Int, problem: Problem }
+
+pub type Problem =
+  | bad_csv(csv.ErrorKind)
+  | needs_header
+  | several_mz_columns
+  | wrong_width(Int)  // It holds the number of columns in the first row.
+  | bad_mz(Text)
+  | bad_intensity(Text)
+
+pub BadLine is Shown {
+  fn text(self) -> Text {
+    reason = match @problem {
+      :bad_csv(kind) => "{kind.message()}"
+      :needs_header => "more than two columns need a header that calls one of them mz or m/z"
+      :several_mz_columns => "more than one column is called mz or m/z"
+      :wrong_width(width) => "expected {width.with_noun("column", "columns")}, as in the first row"
+      :bad_mz(cell) => "\"{cell}\" isn't an m/z"
+      :bad_intensity(cell) => "\"{cell}\" isn't an intensity"
+    }
+
+    "line {@line}: {reason}"
+  }
+}
+
+// What the first row says about all the rows. With no separator, cells are between spaces.
+type Layout {
+  separator: csv.Separator?,
+  width: Size,
+  has_header: Bool,
+  mz_column: Size,
+  intensity_column: Size?,
+}
+
+fn split_cells(line: Str, separator: csv.Separator?) -> List<Text> {
+  between = separator else return line.words().map(word => Text(word))
+  var reader = csv.reader(line, between)
+  _ = reader.next() catch e { fail Problem.bad_csv(e.kind) }
+  reader.row.map(cell => Text(cell.trim()))
+}
+
+fn is_mz_name(name: Str) -> Bool { name == "mz" or name == "m/z" }
+
+// Only a row that names the m/z column is a header, so a mistyped first peak isn't skipped as one.
+fn Layout.of(first_row: Str) -> Layout {
+  separator: csv.Separator? = if first_row.has('\t') {
+    '\t'
+  } else if first_row.has(',') {
+    ','
+  } else {
+    none
+  }
+
+  names = split_cells(first_row, separator).map(cell => cell.trim_chars("\"").lower_ascii())
+  width = names.size
+  if names.count(name => is_mz_name(name)) > 1 { fail Problem.several_mz_columns }
+  if names.find_where(name => is_mz_name(name)) is some(mz_column) {
+    intensity_column = names.find("intensity")
+    return Layout { separator, width, has_header: true, mz_column, intensity_column }
+  }
+
+  if width > 2 { fail Problem.needs_header }
+  intensity_column: Size? = if width == 2 { 1 } else { none }
+  Layout { separator, width, has_header: false, mz_column: 0, intensity_column }
+}
+
+// It goes through a float, since programs export more digits than an m/z keeps.
+fn parse_mz(cell: Str) -> Mz? { Mz.of(try Mass.from_float(try cell.to_float(), :half_even)) }
+
+fn Layout.read_peak(self, line: Str) -> Peak {
+  cells = split_cells(line, @separator)
+  if cells.size != @width { fail Problem.wrong_width(@width) }
+  mz = parse_mz(cells[@mz_column]) else fail Problem.bad_mz(cells[@mz_column])
+
+  column = @intensity_column else return Peak { mz, intensity: none }
+  intensity = cells[column]
+  if intensity.is_empty() { return Peak { mz, intensity: none } }
+  if intensity.to_float() is none { fail Problem.bad_intensity(intensity) }
+  Peak { mz, intensity }
+}
+
+const byte_order_mark = "\u{feff}"
+
+pub fn parse(text: Str) -> PeakList {
+  var found = List<Peak>(), layout: Layout? = none
+  for index, line in text.trim_prefix(byte_order_mark).lines() {
+    if line.is_blank() or line.trim_start().starts_with("#") { continue }
+    {
+      if layout is some(known) {
+        found.push(known.read_peak(line))
+      } else {
+        first = Layout.of(line)
+        if not first.has_header { found.push(first.read_peak(line)) }
+        layout = first
+      }
+    } catch problem {
+      fail BadLine { line: index + 1, problem }
+    }
+  }
+
+  PeakList.new(found)
+}

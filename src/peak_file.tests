@@ -1,0 +1,62 @@
+const two_peaks: List<Peak> = [
+  Peak { mz: 138.0662, intensity: "40" },
+  Peak { mz: 195.0877, intensity: "1.5e6" },
+]
+
+test "columns may be separated by spaces, tabs or commas" {
+  text = each(
+    "195.0877   1.5e6\n 138.0662 40",
+    "195.0877\t1.5e6\r\n138.0662\t40\r\n",
+    "\u{feff}# scan 12\n\n195.0877, 1.5e6\n  # weak\n138.0662, 40\n",
+  )
+  expect parse(text).peaks == two_peaks
+}
+
+test "a header says which columns to read" {
+  text = each(
+    "m/z Intensity\n195.0877 1.5e6\n138.0662 40",
+    "\"mz\" \"intensity\"\n195.0877 1.5e6\n138.0662 40",
+    "\"note\",\"intensity\",\"MZ\"\n\"a, b\",1.5e6,195.0877\n,40,138.0662",
+  )
+  expect parse(text).peaks == two_peaks
+}
+
+test "the intensity is optional" {
+  expect parse(each("195.0877", "mz,intensity\n195.0877,", "rt,mz\n3.2,195.0877")).peaks
+    == [Peak { mz: 195.0877, intensity: none }]
+}
+
+test "extra digits are rounded away" {
+  expect parse("1.950876543219999e+02").peaks[0].mz == 195.087654322
+}
+
+test "a file may have no peaks" { expect parse(each("", "# none", "mz\n")).peaks == [] }
+
+test "an m/z has to be a positive number" {
+  cell = each("0", "-5", "nan", "inf", "1e30", "19x.08", "195;100")
+  expect parse("# first\n{cell}") fails BadLine { line: 2, problem: :bad_mz(_) }
+}
+
+test "a row that could be misread is refused" {
+  expect parse("rt,mass\n3.2,195.1") fails BadLine { line: 1, problem: :bad_mz("rt") }
+  expect parse("1 195.1 100") fails BadLine { line: 1, problem: :needs_header }
+  expect parse("mz,m/z") fails BadLine { line: 1, problem: :several_mz_columns }
+  expect parse("195.1 100\n196") fails BadLine { line: 2, problem: :wrong_width(2) }
+  expect parse("195,0877\t100") fails BadLine { line: 1, problem: :bad_mz("195,0877") }
+  expect parse("195,0877 100") fails BadLine { line: 1, problem: :bad_intensity("0877 100") }
+  expect parse("195.1,\"100") fails BadLine { line: 1, problem: :bad_csv(:unclosed_quote) }
+}
+
+test "every row that's written is read" (rows: List<(u32, u16)>) {
+  written = rows.map(((position, height)) => {
+    Peak { mz: Mass.units(Int(position) * 1000 + 1), intensity: "{height}" }
+  })
+
+  separator = each(" ", "\t", ",")
+  text = written.map(peak => "{peak.mz}{separator}{peak.intensity else ""}\n").join("")
+  expect parse(text).peaks == written.sorted_by(peak => peak.mz)
+}
+
+test "any text is read or refused without a panic" (text: Text) {
+  _ = parse(text) catch _ { return }
+}
