@@ -1,0 +1,109 @@
+// The compounds that can be picked, and finding them by part of a name.
+import csv
+import unicode
+import extra/fuzzy
+import ./formula { Formula, FormulaError }
+
+// A trimer of this many atoms of the heaviest element still fits in a Mass. Titin has 540,000.
+const max_atoms = 10_000_000
+
+pub data Compound { name: Text, formula: Formula }
+
+// The names are a list of their own, since that's what the fuzzy search takes.
+pub type Catalog { names: List<Text> = [], formulas: List<Formula> = [] }
+  where names.size == formulas.size
+
+pub type Problem =
+  | bad_csv(csv.ErrorKind)
+  | missing_columns
+  | blank_name
+  | bad_formula(FormulaError)
+  | too_many_atoms
+
+pub data BadRow { line: Int, problem: Problem }
+
+pub BadRow is Shown {
+  fn text(self) -> Text {
+    reason = match @problem {
+      :bad_csv(kind) => "{kind.message()}"
+      :missing_columns => "expected a header with the columns name and formula"
+      :blank_name => "the name is blank"
+      :bad_formula(error) => "{error}"
+      :too_many_atoms => "the formula has more than {max_atoms.with_commas()} atoms"
+    }
+
+    "line {@line}: {reason}"
+  }
+}
+
+// It lists every bad row, so that a large catalog can be mended in one pass.
+pub data BadCatalog { rows: List<BadRow> }
+
+fn Catalog.add(edit self, name: Str, formula_text: Str) {
+  if name.is_empty() { fail Problem.blank_name }
+  parsed = formula.parse(formula_text) catch e { fail Problem.bad_formula(e) }
+  if parsed.terms.sum(term => i128(term.count)) > max_atoms { fail Problem.too_many_atoms }
+
+  @names.push(name)
+  @formulas.push(parsed)
+}
+
+// Reads CSV or TSV whose header has the columns name and formula.
+pub fn parse(text: Str) -> Catalog {
+  var catalog = Catalog {}, bad_rows = List<BadRow>()
+  {
+    var reader = csv.named_reader(text, csv.guess_separator(text))
+    reader.rename_columns(name => name.trim().lower_ascii())
+    (some(name_column), some(formula_column)) = (
+      reader.names.find("name"),
+      reader.names.find("formula"),
+    ) else fail BadCatalog { rows: [BadRow { line: reader.line, problem: :missing_columns }] }
+
+    while reader.next() {
+      catalog.add(
+        unicode.trim(reader.row[name_column]),
+        reader.row[formula_column].trim(),
+      ) catch problem {
+        bad_rows.push(BadRow { line: reader.line, problem })
+      }
+    }
+  } catch csv.ParseError(e) {
+    bad_rows.push(BadRow { line: e.line, problem: :bad_csv(e.kind) })
+  }
+
+  if not bad_rows.is_empty() { fail BadCatalog { rows: bad_rows } }
+  catalog
+}
+
+const built_in_text: Str = embed "compounds.csv"
+
+pub fn built_in() -> Catalog {
+  parse(built_in_text) catch _ { panic("the built-in catalog is valid") }
+}
+
+pub fn Catalog.size(self) -> Size { @names.size }
+
+fn Catalog.compound(self, at: Size) -> Compound {
+  Compound { name: @names[at], formula: @formulas[at] }
+}
+
+// Returns the compounds that have exactly this name, apart from case.
+pub fn Catalog.named(self, typed: Str) -> List<Compound> {
+  key = unicode.name_key(typed)
+  var found = List<Compound>()
+  for at, name in @names {
+    if unicode.name_key(name) == key { found.push(@compound(at)) }
+  }
+
+  found
+}
+
+// `best` is the first few of `total` matches.
+pub data Matches { best: List<Compound>, total: Size }
+
+// Finds the names that have the typed letters in order, in either case.
+pub fn Catalog.search(self, typed: Str, max_results: Size) -> Matches {
+  // A capital letter would make the query sensitive to case.
+  ranked = fuzzy.query(unicode.lower(typed)).best_match_indexes(@names, @names.size)
+  Matches { best: ranked.first_items(max_results).map(at => @compound(at)), total: ranked.size }
+}
