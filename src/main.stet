@@ -1,13 +1,100 @@
-// Prints the singly charged positive ions of each formula on the command line.
+// The shell's command line, files and loop. No other module uses a port.
+import cli
 import io
-import ./composition { Composition }
-import ./formula
-import ./ions
-import ./report
+import printf
+import ./catalog { Catalog }
+import ./commands
+import ./recipes { ChargeLimit, Polarity }
+import ./session { Session, Settings }
 
-fn main() {
-  for argument in Env.args() {
-    compound = Composition.of(formula.parse(argument))
-    io.write_stdout(report.ion_table(ions.expected(compound, 1, :positive)))
+const program_name = "adducts"
+
+// Lists the m/z values that a compound could explain. Type :help at the prompt for the commands.
+data Options {
+  catalog: cli.File?,          // a CSV or TSV file with the columns name and formula
+  charge: ChargeLimit = 2,     // the highest charge
+  mode: Polarity = :positive,  // the polarity
+}
+
+Options is cli.Cli { catalog as "--catalog FILE", mode as "--mode" }
+
+// Something that the user has to mend, in their words.
+type Mistake { messages: List<Text> }
+
+fn mistake(message: Str) -> Mistake { Mistake { messages: [message] } }
+
+fn Mistake.print(self) {
+  for message in @messages {
+    io.print_error("{program_name}: {printf.replace_control_chars(message)}")
+  }
+}
+
+fn read_text(path: Path) -> Text {
+  io.read_text(path) catch e { fail mistake("{e.unquoted()}") }
+}
+
+fn read_catalog(file: cli.File?) -> Catalog {
+  path = (file else return catalog.built_in()).path()
+  text = read_text(path)
+  catalog.parse(text) catch e {
+    fail Mistake { messages: e.rows.map(row => "{path}: {row}") }
+  }
+}
+
+fn start(options: Options) -> Session {
+  Session(read_catalog(options.catalog), Settings {
+    max_charge: options.charge,
+    polarity: options.mode,
+  })
+}
+
+// Returns the text to print, or none if the line asks to quit.
+fn answer(edit shell: Session, line: Str) -> Text? {
+  match commands.parse(line) {
+    :nothing => ""
+    :search(typed) => shell.search(typed)
+    :choose(number) => shell.choose(number)
+    :ions => shell.show_ions()
+    :help => commands.help()
+    :quit => none
+  }
+}
+
+type Outcome = answered | refused | quit
+
+fn run_line(edit shell: Session, line: Str) -> Outcome {
+  reply = answer(edit shell, line) catch e {
+    mistake("{e}").print()
+    return :refused
+  }
+
+  io.write_stdout(reply else return :quit)
+  :answered
+}
+
+// Nobody may be watching a script, so a refused line shows in the exit code.
+fn run_script(edit shell: Session) -> u8 {
+  var input = io.stdin(), exit_code: u8 = 0
+  while input.read_line() is some(line) {
+    match run_line(edit shell, line.utf8_lossy()) {
+      :answered => {}
+      :refused => exit_code = 1
+      :quit => break
+    }
+  }
+
+  exit_code
+}
+
+fn main() -> u8 {
+  options = cli.read<Options>(program_name) catch e { return cli.report(e) }
+  var shell = start(options) catch e {
+    e.print()
+    return 2
+  }
+
+  run_script(edit shell) catch e {
+    mistake("{e.unquoted()}").print()
+    3
   }
 }

@@ -1,13 +1,32 @@
 // The tables that the shell prints.
+import printf
 import unicode
+import ./catalog { Compound, Matches }
+import ./composition { Composition }
 import ./elements { Mass }
 import ./ions { Ion }
 
 type ShownMass = Decimal(5)
 
-pub fn mass_text(mass: Mass) -> Text {
+fn mass_text(mass: Mass) -> Text {
   shown = ShownMass.from_decimal(mass, :half_even) else panic("fewer places always fit")
   shown.text()
+}
+
+pub fn choices(matches: Matches) -> Text {
+  var rows = List<List<Text>>()
+  for at, compound in matches.best {
+    rows.push(["{at + 1}", compound.name, compound.formula.write()])
+  }
+
+  hidden = matches.total - matches.best.size
+  advice = if hidden > 0 { ", or more of the name to see the other {hidden}" } else { "" }
+  unicode.format_table(rows, [:right]) + "Type a number to pick one{advice}.\n"
+}
+
+pub fn heading(compound: Compound) -> Text {
+  mass = mass_text(Composition.of(compound.formula).mass())
+  "{printf.replace_control_chars(compound.name)}: {compound.formula.write()}, {mass} Da\n"
 }
 
 fn ion_cells(ion: Ion) -> List<Text> {

@@ -2,4 +2,4 @@
 # Tests the output and exit codes of the built program, $PROGRAM. It runs in an empty folder.
 set -eu
 
-"$PROGRAM" C8H10N4O2 | grep -q '^\[M+H\]+ *C8H11N4O2 *195.08765$'
+echo caffeine | "$PROGRAM" | grep -q '^\[M+H\]+ *C8H11N4O2 *195.08765$'

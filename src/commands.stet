@@ -1,0 +1,56 @@
+// What a typed line means. Commands start with a colon, so that they can't hide a compound's name.
+import unicode
+
+pub table Verb | operand: Str | summary: Str {
+  ions         | ""           | "list the compound's expected ions"
+  help         | ""           | "show this help"
+  quit         | ""           | "leave, as Ctrl-D does"
+}
+
+pub type Command = nothing | search(Text) | choose(Int) | ions | help | quit
+
+pub type CommandError = unknown(Text) | usage(Verb)
+
+pub CommandError is Shown {
+  fn text(self) -> Text {
+    match self {
+      :unknown(word) => "there's no command :{word}, and :help lists the ones there are"
+      :usage(verb) => "usage: {verb.usage()}"
+    }
+  }
+}
+
+fn Verb.usage(self) -> Text { ":{@name} {@operand}".trim_end() }
+
+// A longer number is searched for, since it may be part of a name such as CPD-4217.
+const max_choice_digits = 2
+
+pub fn parse(line: Str) -> Command {
+  typed = unicode.trim(line)
+  if typed.is_empty() { return :nothing }
+  if typed.size <= max_choice_digits and typed.parse_digits(10) is some(number) {
+    return :choose(number)
+  }
+
+  command = typed.strip_prefix(":") else return :search(typed)
+
+  (word, rest) = command.cut(' ')
+  verb = Verb.from_name(word) else fail CommandError.unknown(word)
+  operand = (rest else "").trim()
+  if operand.is_empty() != verb.operand.is_empty() { fail CommandError.usage(verb) }
+
+  match verb {
+    :ions => :ions
+    :help => :help
+    :quit => :quit
+  }
+}
+
+pub fn help() -> Text {
+  var rows: List<List<Text>> = [
+    ["NAME", "pick a compound by part of its name"],
+    ["NUMBER", "pick from the last list of matches"],
+  ]
+  for verb in Verb.all { rows.push([verb.usage(), verb.summary]) }
+  unicode.format_table(rows, [])
+}

@@ -1,0 +1,116 @@
+// These tests run the real main on a simulated machine.
+import server/scenarios { CommandResult, run_command }
+
+const small_catalog = "name,formula\nArgon,Ar\nTwin,H2\nTwin,He\nTwins,Ne\n\"Odd\u{1b}[2J\",Xe\n"
+
+fn with_tool(scene: fn()) {
+  scenarios.run(
+    main,
+    autostart: false,
+    files: [("small.csv", small_catalog), ("bad.csv", "name,formula\nA,Xx\nB,C0\n")],
+    scene,
+  )
+}
+
+fn output(arguments: Str, input: Str) -> Text {
+  finished = run_command(arguments, input: input)
+  expect finished.exit_code == 0 and finished.stderr == ""
+  finished.stdout
+}
+
+fn refusal(input: Str) -> Text {
+  finished = run_command("", input: input)
+  expect finished.exit_code == 1
+  finished.stderr
+}
+
+test "a compound's ions are listed, apart from the impossible ones" with scenarios {
+  with_tool(() => {
+    expect output("--catalog small.csv --charge 1", "arg\n") == """
+      Argon: Ar, 39.96238 Da
+      12 ions in positive mode, with charges up to 1
+      ion        formula        m/z
+      [M+H]+     ArH       40.96966
+      [M+Na]+    ArNa      62.95160
+      [M+K]+     ArK       78.92554
+      [M+NH4]+   ArH4N     57.99621
+      [2M+H]+    Ar2H      80.93204
+      [2M+Na]+   Ar2Na    102.91399
+      [2M+K]+    Ar2K     118.88792
+      [2M+NH4]+  Ar2H4N    97.95859
+      [3M+H]+    Ar3H     120.89443
+      [3M+Na]+   Ar3Na    142.87637
+      [3M+K]+    Ar3K     158.85031
+      [3M+NH4]+  Ar3H4N   137.92097
+
+      """
+  })
+}
+
+test "several matches are offered, and a number picks one" with scenarios {
+  with_tool(() => {
+    expect output("", "caff\n") == """
+      1  Caffeine      C8H10N4O2
+      2  Caffeine-d9   C8HD9N4O2
+      3  Caffeic acid  C9H8O4
+      Type a number to pick one.
+
+      """
+    both = output("", "caff\n3\n1\n")
+    expect both.contains("Caffeic acid: C9H8O4, 180.04226 Da\n")
+    expect both.contains("Caffeine: C8H10N4O2, 194.08038 Da\n")
+    expect output("", "acid\n").contains("or more of the name to see the other")
+  })
+}
+
+test "a whole name is picked at once, unless two compounds have it" with scenarios {
+  with_tool(() => {
+    expect output("", "caffeine\n").starts_with("Caffeine: ")
+    expect output("--catalog small.csv", "twin\n")
+      == "1  Twin  H2\n2  Twin  He\nType a number to pick one.\n"
+  })
+}
+
+test "a name can't send escape codes to the terminal" with scenarios {
+  with_tool(() => {
+    expect not output("--catalog small.csv", "odd\n").contains("\u{1b}")
+  })
+}
+
+test "a refused line is reported, and the next is still read" with scenarios {
+  with_tool(() => {
+    expect refusal("zzz\n:ions\n:frob\n:help me\n") == """
+      adducts: no compound matches "zzz"
+      adducts: pick a compound first, by typing part of its name
+      adducts: there's no command :frob, and :help lists the ones there are
+      adducts: usage: :help
+
+      """
+  })
+}
+
+test "a number only picks from the latest search" with scenarios {
+  with_tool(() => {
+    expect refusal("caff\n0\n") == "adducts: there's no choice 0 to pick\n"
+    expect refusal("caff\n4\n") == "adducts: there's no choice 4 to pick\n"
+    expect refusal("caff\nglucose\n1\n") == "adducts: there's no choice 1 to pick\n"
+  })
+}
+
+test "blank lines are skipped, and nothing is read after :quit" with scenarios {
+  with_tool(() => { expect output("", "\n  \n:quit\nzzz\n") == "" })
+}
+
+test "a bad catalog or option stops the shell from starting" with scenarios {
+  with_tool(() => {
+    expect run_command("--catalog bad.csv") == CommandResult {
+      exit_code: 2,
+      stderr: "adducts: bad.csv: line 2: Xx isn't in the table of elements\n"
+        + "adducts: bad.csv: line 3: 0 isn't a valid count\n",
+    }
+
+    expect run_command("--catalog none.csv")
+      == CommandResult { exit_code: 2, stderr: "adducts: none.csv: no such file or folder\n" }
+    expect run_command("--charge 0").exit_code == 2
+  })
+}
