@@ -1,13 +1,24 @@
 // What a typed line means. Commands start with a colon, so that they can't hide a compound's name.
 import unicode
+import ./recipes { ChargeLimit, Polarity }
 
-pub table Verb | operand: Str | summary: Str {
-  ions         | ""           | "list the compound's expected ions"
-  help         | ""           | "show this help"
-  quit         | ""           | "leave, as Ctrl-D does"
+pub table Verb | operand: Str        | summary: Str {
+  charge       | "N"                 | "set the highest charge, from 1 to 100"
+  mode         | "positive|negative" | "set the polarity"
+  ions         | ""                  | "list the compound's expected ions"
+  help         | ""                  | "show this help"
+  quit         | ""                  | "leave, as Ctrl-D does"
 }
 
-pub type Command = nothing | search(Text) | choose(Int) | ions | help | quit
+pub type Command =
+  | nothing
+  | search(Text)
+  | choose(Int)
+  | set_charge(ChargeLimit)
+  | set_mode(Polarity)
+  | ions
+  | help
+  | quit
 
 pub type CommandError = unknown(Text) | usage(Verb)
 
@@ -15,7 +26,7 @@ pub CommandError is Shown {
   fn text(self) -> Text {
     match self {
       :unknown(word) => "there's no command :{word}, and :help lists the ones there are"
-      :usage(verb) => "usage: {verb.usage()}"
+      :usage(verb) => "usage: {verb.usage()}, to {verb.summary}"
     }
   }
 }
@@ -36,10 +47,16 @@ pub fn parse(line: Str) -> Command {
 
   (word, rest) = command.cut(' ')
   verb = Verb.from_name(word) else fail CommandError.unknown(word)
-  operand = (rest else "").trim()
-  if operand.is_empty() != verb.operand.is_empty() { fail CommandError.usage(verb) }
+  verb.with_operand((rest else "").trim()) else fail CommandError.usage(verb)
+}
 
-  match verb {
+// Returns none if the operand doesn't suit the verb.
+fn Verb.with_operand(self, operand: Str) -> Command? {
+  if operand.is_empty() != @operand.is_empty() { return none }
+
+  match self {
+    :charge => :set_charge(try ChargeLimit.of(try operand.to_int()))
+    :mode => :set_mode(try Polarity.from_name(operand))
     :ions => :ions
     :help => :help
     :quit => :quit

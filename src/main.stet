@@ -54,6 +54,8 @@ fn answer(edit shell: Session, line: Str) -> Text? {
     :nothing => ""
     :search(typed) => shell.search(typed)
     :choose(number) => shell.choose(number)
+    :set_charge(max_charge) => shell.set_charge(max_charge)
+    :set_mode(polarity) => shell.set_mode(polarity)
     :ions => shell.show_ions()
     :help => commands.help()
     :quit => none

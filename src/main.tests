@@ -83,7 +83,7 @@ test "a refused line is reported, and the next is still read" with scenarios {
       adducts: no compound matches "zzz"
       adducts: pick a compound first, by typing part of its name
       adducts: there's no command :frob, and :help lists the ones there are
-      adducts: usage: :help
+      adducts: usage: :help, to show this help
 
       """
   })
@@ -112,5 +112,24 @@ test "a bad catalog or option stops the shell from starting" with scenarios {
     expect run_command("--catalog none.csv")
       == CommandResult { exit_code: 2, stderr: "adducts: none.csv: no such file or folder\n" }
     expect run_command("--charge 0").exit_code == 2
+  })
+}
+
+test "a new setting lists the compound again, as its option would" with scenarios {
+  with_tool(() => {
+    expect output("", "glucose\n:charge 3\n").ends_with(output("--charge 3", "glucose\n"))
+    expect output("", ":mode negative\nglucose\n")
+      == "The mode is negative.\n" + output("--mode negative", "glucose\n")
+    expect output("--mode negative", "glucose\n").contains(" 179.05611\n")
+  })
+}
+
+test "a bad setting is refused, and changes nothing" with scenarios {
+  with_tool(() => {
+    for line in [":charge 0", ":charge 101", ":charge 1.5", ":charge", ":mode up"] {
+      finished = run_command("", input: "{line}\nglucose\n")
+      expect finished.stderr.starts_with("adducts: usage: ")
+      expect finished.stdout == output("", "glucose\n")
+    }
   })
 }

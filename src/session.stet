@@ -62,6 +62,21 @@ fn Session.pick(edit self, compound: Compound) -> Text {
   @ion_report(compound)
 }
 
+pub fn Session.set_charge(edit self, max_charge: ChargeLimit) -> Text {
+  @settings.max_charge = max_charge
+  @after_new_ions("The highest charge is {max_charge}.\n")
+}
+
+pub fn Session.set_mode(edit self, polarity: Polarity) -> Text {
+  @settings.polarity = polarity
+  @after_new_ions("The mode is {polarity.name}.\n")
+}
+
+fn Session.after_new_ions(self, news: Str) -> Text {
+  compound = @picked else return news
+  news + @ion_report(compound)
+}
+
 pub fn Session.show_ions(self) -> Text { @ion_report(@picked else fail Refusal.no_compound) }
 
 fn Session.expected_ions(self, compound: Compound) -> List<Ion> {
