@@ -1,11 +1,16 @@
 // What a typed line means. Commands start with a colon, so that they can't hide a compound's name.
 import unicode
+import ./peaks { Ppm, Tolerance }
 import ./recipes { ChargeLimit, Polarity }
 
 pub table Verb | operand: Str        | summary: Str {
+  load         | "FILE"              | "load a peak list, in place of any other"
+  unload       | ""                  | "forget the peak list"
+  ppm          | "X"                 | "set the tolerance, from 0.01 to 1000000"
   charge       | "N"                 | "set the highest charge, from 1 to 100"
   mode         | "positive|negative" | "set the polarity"
   ions         | ""                  | "list the compound's expected ions"
+  hits         | ""                  | "list the peaks that match those ions"
   help         | ""                  | "show this help"
   quit         | ""                  | "leave, as Ctrl-D does"
 }
@@ -14,9 +19,13 @@ pub type Command =
   | nothing
   | search(Text)
   | choose(Int)
+  | load(Text)
+  | unload
+  | set_tolerance(Tolerance)
   | set_charge(ChargeLimit)
   | set_mode(Polarity)
   | ions
+  | hits
   | help
   | quit
 
@@ -55,9 +64,13 @@ fn Verb.with_operand(self, operand: Str) -> Command? {
   if operand.is_empty() != @operand.is_empty() { return none }
 
   match self {
+    :load => :load(operand)
+    :unload => :unload
+    :ppm => :set_tolerance(try Tolerance.of(try Ppm.read(operand)))
     :charge => :set_charge(try ChargeLimit.of(try operand.to_int()))
     :mode => :set_mode(try Polarity.from_name(operand))
     :ions => :ions
+    :hits => :hits
     :help => :help
     :quit => :quit
   }

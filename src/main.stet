@@ -2,8 +2,11 @@
 import cli
 import io
 import printf
+import system
 import ./catalog { Catalog }
 import ./commands
+import ./peak_file
+import ./peaks { Tolerance }
 import ./recipes { ChargeLimit, Polarity }
 import ./session { Session, Settings }
 
@@ -12,11 +15,15 @@ const program_name = "adducts"
 // Lists the m/z values that a compound could explain. Type :help at the prompt for the commands.
 data Options {
   catalog: cli.File?,          // a CSV or TSV file with the columns name and formula
+  peaks: cli.File?,            // a peak list to load
+  ppm: Tolerance = 5,          // the tolerance
   charge: ChargeLimit = 2,     // the highest charge
   mode: Polarity = :positive,  // the polarity
 }
 
-Options is cli.Cli { catalog as "--catalog FILE", mode as "--mode" }
+Options is cli.Cli {
+  catalog as "--catalog FILE", peaks as "--peaks FILE", ppm as "--ppm X", mode as "--mode"
+}
 
 // Something that the user has to mend, in their words.
 type Mistake { messages: List<Text> }
@@ -41,11 +48,23 @@ fn read_catalog(file: cli.File?) -> Catalog {
   }
 }
 
+fn load_peaks(edit shell: Session, path: Path) -> Text {
+  text = read_text(path)
+  observed = peak_file.parse(text) catch e { fail mistake("{path}: {e}") }
+  shell.load("{path}", observed)
+}
+
+// Whoever types at the prompt is the person running the shell, so they may name any of their files.
+fn typed_path(name: Str) -> Path { system.any_path(name) }
+
 fn start(options: Options) -> Session {
-  Session(read_catalog(options.catalog), Settings {
-    max_charge: options.charge,
-    polarity: options.mode,
-  })
+  settings = Settings { max_charge: options.charge, polarity: options.mode, tolerance: options.ppm }
+  var shell = Session(read_catalog(options.catalog), settings)
+  if options.peaks is some(file) {
+    Console.print(load_peaks(edit shell, file.path()).trim_end())
+  }
+
+  shell
 }
 
 // Returns the text to print, or none if the line asks to quit.
@@ -54,9 +73,13 @@ fn answer(edit shell: Session, line: Str) -> Text? {
     :nothing => ""
     :search(typed) => shell.search(typed)
     :choose(number) => shell.choose(number)
+    :load(name) => load_peaks(edit shell, typed_path(name))
+    :unload => shell.unload()
+    :set_tolerance(tolerance) => shell.set_tolerance(tolerance)
     :set_charge(max_charge) => shell.set_charge(max_charge)
     :set_mode(polarity) => shell.set_mode(polarity)
     :ions => shell.show_ions()
+    :hits => shell.show_hits()
     :help => commands.help()
     :quit => none
   }
@@ -66,7 +89,12 @@ type Outcome = answered | refused | quit
 
 fn run_line(edit shell: Session, line: Str) -> Outcome {
   reply = answer(edit shell, line) catch e {
-    mistake("{e}").print()
+    match e {
+      Mistake(found) => found.print()
+      commands.CommandError(error) => mistake("{error}").print()
+      session.Refusal(refusal) => mistake("{refusal}").print()
+    }
+
     return :refused
   }
 

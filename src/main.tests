@@ -3,11 +3,18 @@ import server/scenarios { CommandResult, run_command }
 
 const small_catalog = "name,formula\nArgon,Ar\nTwin,H2\nTwin,He\nTwins,Ne\n\"Odd\u{1b}[2J\",Xe\n"
 
+const caffeine_peaks = "217.0700 900\n195.0877 15000\n300.1234 70\n389.1650 120\n"
+
 fn with_tool(scene: fn()) {
   scenarios.run(
     main,
     autostart: false,
-    files: [("small.csv", small_catalog), ("bad.csv", "name,formula\nA,Xx\nB,C0\n")],
+    files: [
+      ("small.csv", small_catalog),
+      ("run 1.txt", caffeine_peaks),
+      ("bad.txt", "100\nabc\n"),
+      ("bad.csv", "name,formula\nA,Xx\nB,C0\n"),
+    ],
     scene,
   )
 }
@@ -126,10 +133,62 @@ test "a new setting lists the compound again, as its option would" with scenario
 
 test "a bad setting is refused, and changes nothing" with scenarios {
   with_tool(() => {
-    for line in [":charge 0", ":charge 101", ":charge 1.5", ":charge", ":mode up"] {
+    for line in [
+      ":charge 0", ":charge 101", ":charge 1.5", ":charge", ":mode up", ":ppm 0", ":ppm -5",
+      ":ppm nan",
+    ] {
       finished = run_command("", input: "{line}\nglucose\n")
       expect finished.stderr.starts_with("adducts: usage: ")
       expect finished.stdout == output("", "glucose\n")
     }
+  })
+}
+
+const caffeine_hits = """
+  4 hits within 5 ppm in run 1.txt
+  ion         formula              m/z   observed    ppm  intensity
+  [M+H]+      C8H11N4O2      195.08765  195.08770  +0.25      15000
+  [M+Na]+     C8H10N4NaO2    217.06960  217.07000  +1.86        900
+  [2M+2H]2+   C16H22N8O4     195.08765  195.08770  +0.25      15000
+  [2M+2Na]2+  C16H20N8Na2O4  217.06960  217.07000  +1.86        900
+
+  """
+
+test "hits follow the ions, with their errors" with scenarios {
+  with_tool(() => {
+    expected = "Loaded 4 peaks from run 1.txt.\n" + output("", "caffeine\n") + "\n" + caffeine_hits
+    expect output("--peaks 'run 1.txt'", "caffeine\n") == expected
+    expect output("", ":load run 1.txt\ncaffeine\n") == expected
+  })
+}
+
+test "new peaks or a new tolerance show the hits again" with scenarios {
+  with_tool(() => {
+    expect output("", "caffeine\n:load run 1.txt\n").ends_with(caffeine_hits)
+    expect output("--peaks 'run 1.txt'", "caffeine\n:ppm 7.8\n").contains("389.16500  -7.78")
+    expect output("--peaks 'run 1.txt'", "caffeine\n:ppm 0.24\n")
+      .ends_with("\n0 hits within 0.24 ppm in run 1.txt\n")
+  })
+}
+
+test "a peak list that can't be read leaves the old one loaded" with scenarios {
+  with_tool(() => {
+    finished =
+      run_command("--peaks 'run 1.txt'", input: "caffeine\n:load bad.txt\n:load none.txt\n:hits\n")
+    expect finished.stderr == """
+      adducts: bad.txt: line 2: "abc" isn't an m/z
+      adducts: none.txt: no such file or folder
+
+      """
+    expect finished.stdout.ends_with("charges up to 2\n" + caffeine_hits)
+    expect run_command("--peaks bad.txt").exit_code == 2
+  })
+}
+
+test "there are no hits without a peak list" with scenarios {
+  with_tool(() => {
+    expect refusal("caffeine\n:load run 1.txt\n:unload\n:hits\n")
+      == "adducts: no peak list is loaded\n"
+    expect refusal(":unload\n") == "adducts: no peak list is loaded\n"
   })
 }

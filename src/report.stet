@@ -5,6 +5,7 @@ import ./catalog { Compound, Matches }
 import ./composition { Composition }
 import ./elements { Mass }
 import ./ions { Ion }
+import ./peaks { Hit, PeakList, Tolerance }
 
 type ShownMass = Decimal(5)
 
@@ -37,4 +38,26 @@ pub fn ion_table(expected: [Ion]) -> Text {
   var rows: List<List<Text>> = [["ion", "formula", "m/z"]]
   for ion in expected { rows.push(ion_cells(ion)) }
   unicode.format_table(rows, [:left, :left, :right])
+}
+
+pub fn tolerance_text(tolerance: Tolerance) -> Text {
+  "{tolerance.text().without_trailing_zeros()} ppm"
+}
+
+fn hit_cells(hit: Hit) -> List<Text> {
+  error = if hit.error > 0 { "+{hit.error}" } else { "{hit.error}" }
+  [mass_text(hit.peak.mz), error, hit.peak.intensity else ""]
+}
+
+// There's a row for each pair of an ion and a peak, since either may match several of the other.
+pub fn hit_table(expected: [Ion], observed: PeakList, tolerance: Tolerance, source: Str) -> Text {
+  var rows: List<List<Text>> = [["ion", "formula", "m/z", "observed", "ppm", "intensity"]]
+  for ion in expected {
+    for hit in observed.hits(ion.mz, tolerance) { rows.push(ion_cells(ion) + hit_cells(hit)) }
+  }
+
+  hit_count = rows.size - 1
+  summary = "{hit_count.with_noun("hit", "hits")} within {tolerance_text(tolerance)} in {source}\n"
+  if hit_count == 0 { return summary }
+  summary + unicode.format_table(rows, [:left, :left, :right, :right, :right, :right])
 }

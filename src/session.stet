@@ -1,22 +1,27 @@
 // The shell's state, and the text that answers each command. It uses no ports.
+import printf
 import ./catalog { Catalog, Compound }
 import ./composition { Composition }
-import ./ions { Ion }
+import ./ions
+import ./peaks { PeakList, Tolerance }
 import ./recipes { ChargeLimit, Polarity }
 import ./report
 
 const max_choices = 10
 
-pub data Settings { max_charge: ChargeLimit, polarity: Polarity }
+pub data Settings { max_charge: ChargeLimit, polarity: Polarity, tolerance: Tolerance }
+
+type LoadedPeaks { name: Text, observed: PeakList }
 
 pub type Session {
   catalog: Catalog,
   settings: Settings,
   choices: List<Compound> = [],  // These stay after a pick, so that another can be tried.
   picked: Compound? = none,
+  loaded: LoadedPeaks? = none,
 }
 
-pub type Refusal = no_match(Text) | no_choice(Int) | no_compound
+pub type Refusal = no_match(Text) | no_choice(Int) | no_compound | no_peaks
 
 pub Refusal is Shown {
   fn text(self) -> Text {
@@ -24,6 +29,7 @@ pub Refusal is Shown {
       :no_match(typed) => "no compound matches \"{typed}\""
       :no_choice(number) => "there's no choice {number} to pick"
       :no_compound => "pick a compound first, by typing part of its name"
+      :no_peaks => "no peak list is loaded"
     }
   }
 }
@@ -59,7 +65,7 @@ pub fn Session.choose(edit self, number: Int) -> Text {
 
 fn Session.pick(edit self, compound: Compound) -> Text {
   @picked = compound
-  @ion_report(compound)
+  @report(compound, :both)
 }
 
 pub fn Session.set_charge(edit self, max_charge: ChargeLimit) -> Text {
@@ -74,18 +80,57 @@ pub fn Session.set_mode(edit self, polarity: Polarity) -> Text {
 
 fn Session.after_new_ions(self, news: Str) -> Text {
   compound = @picked else return news
-  news + @ion_report(compound)
+  news + @report(compound, :both)
 }
 
-pub fn Session.show_ions(self) -> Text { @ion_report(@picked else fail Refusal.no_compound) }
-
-fn Session.expected_ions(self, compound: Compound) -> List<Ion> {
-  ions.expected(Composition.of(compound.formula), @settings.max_charge, @settings.polarity)
+pub fn Session.set_tolerance(edit self, tolerance: Tolerance) -> Text {
+  @settings.tolerance = tolerance
+  @after_new_hits("The tolerance is {report.tolerance_text(tolerance)}.\n")
 }
 
-fn Session.ion_report(self, compound: Compound) -> Text {
-  expected = @expected_ions(compound)
-  report.heading(compound)
-    + "{expected.size.with_noun("ion", "ions")} in {@settings.polarity.name} mode, with charges up to {@settings.max_charge}\n"
-    + report.ion_table(expected)
+pub fn Session.load(edit self, file_name: Str, take observed: PeakList) -> Text {
+  name = printf.replace_control_chars(file_name)
+  news = "Loaded {observed.peaks.size.with_noun("peak", "peaks")} from {name}.\n"
+  @loaded = LoadedPeaks { name, observed }
+  @after_new_hits(news)
+}
+
+pub fn Session.unload(edit self) -> Text {
+  loaded = @loaded.take() else fail Refusal.no_peaks
+  "Unloaded {loaded.name}.\n"
+}
+
+fn Session.after_new_hits(self, news: Str) -> Text {
+  if @picked is some(compound) and @loaded is not none {
+    news + @report(compound, :hits)
+  } else {
+    news
+  }
+}
+
+pub fn Session.show_ions(self) -> Text { @report(@picked else fail Refusal.no_compound, :ions) }
+
+pub fn Session.show_hits(self) -> Text {
+  compound = @picked else fail Refusal.no_compound
+  if @loaded is none { fail Refusal.no_peaks }
+  @report(compound, :hits)
+}
+
+type Tables = ions | hits | both
+
+// The hits come last, so that they stay on the screen. They're left out if no peaks are loaded.
+fn Session.report(self, compound: Compound, tables: Tables) -> Text {
+  Settings { max_charge, polarity, tolerance } = @settings
+  expected = ions.expected(Composition.of(compound.formula), max_charge, polarity)
+  var text = report.heading(compound)
+  text.add(
+    "{expected.size.with_noun("ion", "ions")} in {polarity.name} mode, with charges up to {max_charge}\n"
+  )
+  if tables is :ions | :both { text.add(report.ion_table(expected)) }
+  if tables is :hits | :both and @loaded is some(loaded) {
+    if tables is :both { text.add("\n") }
+    text.add(report.hit_table(expected, loaded.observed, tolerance, loaded.name))
+  }
+
+  text
 }
