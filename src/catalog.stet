@@ -101,9 +101,17 @@ pub fn Catalog.named(self, typed: Str) -> List<Compound> {
 // `best` is the first few of `total` matches.
 pub data Matches { best: List<Compound>, total: Size }
 
-// Finds the names that have the typed letters in order, in either case.
-pub fn Catalog.search(self, typed: Str, max_results: Size) -> Matches {
+// Returns the positions of the names that have the typed letters in order, with the best first.
+fn Catalog.ranked(self, typed: Str) -> List<Size> {
   // A capital letter would make the query sensitive to case.
-  ranked = fuzzy.query(unicode.lower(typed)).best_match_indexes(@names, @names.size)
+  fuzzy.query(unicode.lower(typed)).best_match_indexes(@names, @names.size)
+}
+
+pub fn Catalog.search(self, typed: Str, max_results: Size) -> Matches {
+  ranked = @ranked(typed)
   Matches { best: ranked.first_items(max_results).map(at => @compound(at)), total: ranked.size }
+}
+
+pub fn Catalog.matching_names(self, typed: Str) -> List<Text> {
+  @ranked(typed).map(at => @names[at])
 }

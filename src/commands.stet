@@ -76,6 +76,11 @@ fn Verb.with_operand(self, operand: Str) -> Command? {
   }
 }
 
+// Returns the commands that start with what's been typed.
+pub fn completions(typed: Str) -> List<Text> {
+  Verb.all.map(verb => ":{verb.name}").filter(command => command.starts_with(typed))
+}
+
 pub fn help() -> Text {
   var rows: List<List<Text>> = [
     ["NAME", "pick a compound by part of its name"],

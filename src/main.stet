@@ -2,7 +2,11 @@
 import cli
 import io
 import printf
+import screen_io
 import system
+import terminal
+import extra/prompt
+import extra/term_ui
 import ./catalog { Catalog }
 import ./commands
 import ./peak_file
@@ -116,6 +120,44 @@ fn run_script(edit shell: Session) -> u8 {
   exit_code
 }
 
+fn complete(shell: Session, typed: Str) -> term_ui.Completions {
+  candidates = if typed.starts_with(":") {
+    commands.completions(typed)
+  } else {
+    shell.completions(typed)
+  }
+
+  term_ui.Completions { start: 0, candidates }
+}
+
+fn run_editor(edit shell: Session) {
+  var editor = prompt.Input.new("{program_name}> ", [])
+  loop {
+    entered = terminal.prompt(screen => with screen_io.ScreenIo = screen {
+      editor.read(complete: typed => complete(shell, typed))
+    })
+
+    match entered {
+      // A paste may have several lines.
+      :text(text) => for line in text.lines() {
+        if run_line(edit shell, line) is :quit { return }
+      }
+      :interrupted => {}
+      :eof => return
+    }
+  }
+}
+
+fn run(edit shell: Session) -> u8 {
+  if not Terminal.is_terminal(:input) { return run_script(edit shell) }
+
+  Console.print(
+    "{shell.catalog_size().with_noun("compound", "compounds")}. Type part of a name, or :help."
+  )
+  run_editor(edit shell) catch terminal.NoTerminal(_) { return run_script(edit shell) }
+  0
+}
+
 fn main() -> u8 {
   options = cli.read<Options>(program_name) catch e { return cli.report(e) }
   var shell = start(options) catch e {
@@ -123,8 +165,8 @@ fn main() -> u8 {
     return 2
   }
 
-  run_script(edit shell) catch e {
-    mistake("{e.unquoted()}").print()
+  run(edit shell) catch e {
+    mistake("{e}").print()
     3
   }
 }

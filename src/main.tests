@@ -1,5 +1,6 @@
 // These tests run the real main on a simulated machine.
-import server/scenarios { CommandResult, run_command }
+import extra/tui
+import server/scenarios { CommandResult, HostProcess, becomes_true, run_command, start_command }
 
 const small_catalog = "name,formula\nArgon,Ar\nTwin,H2\nTwin,He\nTwins,Ne\n\"Odd\u{1b}[2J\",Xe\n"
 
@@ -190,5 +191,58 @@ test "there are no hits without a peak list" with scenarios {
     expect refusal("caffeine\n:load run 1.txt\n:unload\n:hits\n")
       == "adducts: no peak list is loaded\n"
     expect refusal(":unload\n") == "adducts: no peak list is loaded\n"
+  })
+}
+
+fn screen(shell: HostProcess) -> Text {
+  var pane = tui.Pane.new(80, 24, 0)
+  _ = pane.push(shell.terminal_output().bytes)
+  pane.frame(0).text()
+}
+
+// Types the keys, and waits for the screen to show the text.
+fn press(shell: HostProcess, keys: Str, expected: Str) {
+  shell.type_text(keys)
+  expect becomes_true(1s, () => screen(shell).contains(expected))
+}
+
+fn with_editor(scene: fn(HostProcess)) {
+  with_tool(() => {
+    shell = start_command("", has_terminal: true)
+    press(shell, "", "adducts>")
+    scene(shell)
+  })
+}
+
+test "Tab completes names and commands" with scenarios {
+  with_editor(shell => {
+    press(shell, "trptphn\t", "adducts> Tryptophan")
+    press(shell, "\r", "[3M+2NH4]2+")
+    press(shell, ":unl\t", "adducts> :unload")
+  })
+}
+
+test "Up recalls a line, Ctrl-C drops one, and Ctrl-D leaves" with scenarios {
+  with_editor(shell => {
+    press(shell, ":ppm 3\r", "The tolerance is 3 ppm.")
+    press(shell, "\u{1b}[A0\r", "The tolerance is 30 ppm.")
+    press(shell, "zzz\u{3}", "zzz")
+    press(shell, ":ppm 4\r", "The tolerance is 4 ppm.")
+    shell.type_text("\u{4}")
+    expect shell.wait_for_exit(1s) == 0
+  })
+}
+
+test "each line of a paste is a command" with scenarios {
+  with_editor(shell => {
+    press(shell, "\u{1b}[200~:ppm 3\n:charge 4\u{1b}[201~\r", "The highest charge is 4.")
+    expect screen(shell).contains("The tolerance is 3 ppm.")
+  })
+}
+
+test "a terminal with no cursor control reads plain lines" with scenarios {
+  with_tool(() => {
+    shell = start_command("TERM=dumb", has_terminal: true)
+    press(shell, ":ppm 3\r", "The tolerance is 3 ppm.")
   })
 }

@@ -38,6 +38,8 @@ pub fn Session.new(take catalog: Catalog, settings: Settings) -> Session {
   Session { catalog, settings }
 }
 
+pub fn Session.catalog_size(self) -> Size { @catalog.size() }
+
 // A whole name or an only match is picked at once. Otherwise the best matches are offered.
 pub fn Session.search(edit self, typed: Str) -> Text {
   @choices = []
@@ -57,6 +59,10 @@ pub fn Session.search(edit self, typed: Str) -> Text {
     }
   }
 }
+
+// Tab offers every match, since it fills in the prefix that they share. With only the best few,
+// that prefix could rule out the compound that's wanted.
+pub fn Session.completions(self, typed: Str) -> List<Text> { @catalog.matching_names(typed) }
 
 pub fn Session.choose(edit self, number: Int) -> Text {
   compound = @choices.get(number - 1) else fail Refusal.no_choice(number)
