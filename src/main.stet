@@ -166,6 +166,8 @@ fn main() -> u8 {
   }
 
   run(edit shell) catch e {
+    // The reader has all that it wants, as after `| head`. Shells use 141 for that.
+    if e is io.Error(error) and error.reason is :closed { return 141 }
     mistake("{e}").print()
     3
   }

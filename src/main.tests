@@ -246,3 +246,12 @@ test "a terminal with no cursor control reads plain lines" with scenarios {
     press(shell, ":ppm 3\r", "The tolerance is 3 ppm.")
   })
 }
+
+test "a reader that goes away ends the shell quietly" with scenarios {
+  with_tool(() => {
+    shell = start_command("")
+    shell.close_output()
+    shell.type_text("caffeine\n")
+    expect shell.wait_for_exit(1m) == 141 and shell.stderr() == ""
+  })
+}
