@@ -1,9 +1,14 @@
 # Notes
 
 ## Open questions about the spec
-- SPEC.md names no catalog format, peak format, adducts or defaults. README.md gives the ones chosen.
-- Masses are monoisotopic, by each element's most abundant isotope. They were typed in with no
-  reference at hand, so someone should compare src/elements.stet with NIST's table.
+- Are the masses right? Each is that of the element's most abundant isotope, and they were typed in
+  with no reference at hand. Someone should compare src/elements.stet with NIST's table, above all
+  for the metals.
+- Which elements does the table need? It has 66 and deuterium, and lacks most lanthanides, Hf, Ta,
+  Re, Os, Ir, Th and the unstable ones.
+- Are these the right adducts, losses, file formats and defaults? SPEC.md leaves them open, and
+  README.md gives the ones chosen.
+- Should a compound with a charge of its own, such as choline, be allowed? Today it's refused.
 
 ## Rules that must always hold
 1. A formula is accepted only if every element is in the table and every count is a positive
@@ -13,3 +18,22 @@
 4. Each m/z is one electron lighter for each positive charge, and one heavier for each negative one.
 5. A peak is a hit only when its error is within my tolerance.
 6. No peak within my tolerance is missed, and no row of my files is silently dropped.
+
+## Other rules
+- A count can't have a leading zero, since C02 is likely a mistyped CO2.
+- A compound has at most 10,000,000 atoms, so that its trimer's mass fits in the numbers used.
+- The highest charge is at most 100, since the number of ions grows as its square.
+- The tolerance is from 0.01 to 1,000,000 ppm, with at most two decimals.
+- An error is (observed − expected) / expected. A peak exactly at the tolerance is a hit. That's
+  decided with each m/z at nine places, and not with the five that are shown.
+- A loss may use an adduct's atoms. An ion with no atoms at all isn't listed.
+- An ammonium adduct never loses ammonia, since that's the same ion as a protonated one.
+- Every pair of an ion and a peak that match is a hit, so one peak may have several explanations.
+- A search ignores case. A whole name or an only match is picked at once. Otherwise the best ten are
+  offered, or all that have that whole name.
+- One or two digits pick from the latest search's list. A longer number is searched for.
+- A new setting or peak list shows the picked compound's affected tables again.
+- A file with a bad row is refused whole, and the peaks that were loaded before stay loaded.
+- Numbers in a peak list use a decimal point. `195,5` is an m/z of 195 with an intensity of 5.
+- `:load` takes the rest of its line as the path, with no quotes and no `~`.
+- Nothing is saved, so the history lasts for one session.
