@@ -86,5 +86,10 @@ pub fn expected(compound: Composition, max_charge: ChargeLimit, polarity: Polari
     }
   }
 
+  // No possible ion is left out.
+  claim every recipe in recipes.up_to(max_charge, polarity) {
+    if Ion.of(compound, recipe) returns some(ion) { result.has(ion) }
+  }
+
   recipes.up_to(max_charge, polarity).filter_map(recipe => Ion.of(compound, recipe))
 }
