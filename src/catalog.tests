@@ -35,6 +35,12 @@ test "the header is required" {
     == ["line 1: expected a header with the columns name and formula"]
 }
 
+test "a line that ends in a bare CR is refused" {
+  bare_cr = csv.ErrorKind.bare_cr.message()
+  expect problems("name,formula\rA,H2O\rB,CO2\r") == ["line 1: {bare_cr}"]
+  expect problems("name,formula\nA,H2O\rB,CO2\n") == ["line 2: {bare_cr}"]
+}
+
 test "part of a name finds it, in any case" {
   matches = built_in().search(each("caff", "CAFF", " cAff "), 10)
   expect names(matches.best) == ["Caffeine", "Caffeine-d9", "Caffeic acid"]

@@ -87,9 +87,19 @@ fn Layout.read_peak(self, line: Str) -> Peak {
 
 const byte_order_mark = "\u{feff}"
 
+const line_ends = ascii_set("\r\n")
+
+// Returns the number of the line that starts after `before`, in which a CR LF is one line ending.
+fn line_number_after(before: Str) -> Int {
+  1 + before.count("\n") + before.count("\r") - before.count("\r\n")
+}
+
 pub fn parse(text: Str) -> PeakList {
-  var found = List<Peak>(), layout: Layout? = none
-  for index, line in text.trim_prefix(byte_order_mark).lines() {
+  body = text.trim_prefix(byte_order_mark)
+  var found = List<Peak>(), layout: Layout? = none, end = -1
+  for line in body.split_in(line_ends) {
+    start = end + 1
+    end = start + line.size
     if line.is_blank() or line.trim_start().starts_with("#") { continue }
     {
       if layout is some(known) {
@@ -100,7 +110,7 @@ pub fn parse(text: Str) -> PeakList {
         layout = first
       }
     } catch problem {
-      fail BadLine { line: index + 1, problem }
+      fail BadLine { line: line_number_after(body[..start]), problem }
     }
   }
 

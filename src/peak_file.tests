@@ -12,6 +12,18 @@ test "columns may be separated by spaces, tabs or commas" {
   expect parse(text).peaks == two_peaks
 }
 
+test "lines that end in a bare CR are rows of their own" {
+  text = each("195.0877\r217.0696\r", "# c\r195.0877\r217.0696\r", "mz\r195.0877\r217.0696")
+  expect parse(text).peaks
+    == [Peak { mz: 195.0877, intensity: none }, Peak { mz: 217.0696, intensity: none }]
+}
+
+test "a bad line has the same number whichever way lines end" {
+  ending = each("\n", "\r\n", "\r")
+  expect parse("\u{feff}# µ{ending}{ending}100{ending}x{ending}") fails BadLine { line: 4, .. }
+  expect parse("100\r101\r\n102\n\rx") fails BadLine { line: 5, .. }
+}
+
 test "a header says which columns to read" {
   text = each(
     "m/z Intensity\n195.0877 1.5e6\n138.0662 40",
@@ -47,13 +59,26 @@ test "a row that could be misread is refused" {
   expect parse("195.1,\"100") fails BadLine { line: 1, problem: :bad_csv(:unclosed_quote) }
 }
 
-test "every row that's written is read" (rows: List<(u32, u16)>) {
-  written = rows.map(((position, height)) => {
+table Ending | text: Str {
+  lf         | "\n"
+  cr_lf      | "\r\n"
+  cr         | "\r"
+  cr_cr_lf   | "\r\r\n"
+  blank_line | "\n \t\r"
+  comment    | "\r# 100 5\r"
+}
+
+test "every row that's written is read" (rows: List<(u32, u16, Ending)>) {
+  written = rows.map(((position, height, _)) => {
     Peak { mz: Mass.units(Int(position) * 1000 + 1), intensity: "{height}" }
   })
 
   separator = each(" ", "\t", ",")
-  text = written.map(peak => "{peak.mz}{separator}{peak.intensity else ""}\n").join("")
+  var text = each("", "mz{separator}intensity\r")
+  for at, peak in written {
+    text.add("{peak.mz}{separator}{peak.intensity else ""}{rows[at].2.text}")
+  }
+
   expect parse(text).peaks == written.sorted_by(peak => peak.mz)
 }
 
