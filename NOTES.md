@@ -35,6 +35,7 @@
 - A new setting or peak list shows the picked compound's affected tables again.
 - A file with a bad row is refused whole, and the peaks that were loaded before stay loaded.
 - A peak list's lines may end in LF, CR LF or a bare CR. A catalog with a bare CR is refused.
+- A file whose rows are split by any other line break, such as a form feed or U+2028, is refused.
 - Numbers in a peak list use a decimal point. `195,5` is an m/z of 195 with an intensity of 5.
 - `:load` takes the rest of its line as the path, with no quotes and no `~`.
 - Nothing is saved, so the history lasts for one session.

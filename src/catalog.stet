@@ -3,6 +3,7 @@ import csv
 import unicode
 import extra/fuzzy
 import ./formula { Formula, FormulaError }
+import ./line_breaks { may_be_several_lines }
 
 // A trimer of this many atoms of the heaviest element still fits in a Mass. Titin has 540,000.
 const max_atoms = 10_000_000
@@ -15,6 +16,7 @@ pub type Catalog { names: List<Text> = [], formulas: List<Formula> = [] }
 
 pub type Problem =
   | bad_csv(csv.ErrorKind)
+  | unusual_line_break
   | missing_columns
   | blank_name
   | bad_formula(FormulaError)
@@ -26,6 +28,7 @@ pub BadRow is Shown {
   fn text(self) -> Text {
     reason = match @problem {
       :bad_csv(kind) => "{kind.message()}"
+      :unusual_line_break => "lines have to end in LF or CR LF"
       :missing_columns => "expected a header with the columns name and formula"
       :blank_name => "the name is blank"
       :bad_formula(error) => "{error}"
@@ -53,6 +56,12 @@ pub fn parse(text: Str) -> Catalog {
   var catalog = Catalog {}, bad_rows = List<BadRow>()
   {
     var reader = csv.named_reader(text, csv.guess_separator(text))
+
+    // Rows that run into the header would pass for more columns. Any others have too many cells.
+    if may_be_several_lines(reader.names.join(",")) {
+      fail BadCatalog { rows: [BadRow { line: reader.line, problem: :unusual_line_break }] }
+    }
+
     reader.rename_columns(name => name.trim().lower_ascii())
     (some(name_column), some(formula_column)) = (
       reader.names.find("name"),

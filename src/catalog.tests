@@ -41,6 +41,14 @@ test "a line that ends in a bare CR is refused" {
   expect problems("name,formula\nA,H2O\rB,CO2\n") == ["line 2: {bare_cr}"]
 }
 
+test "rows that are split by another kind of line break are refused" {
+  other = each("\u{b}", "\u{c}", "\u{85}", "\u{2028}", "\u{2029}")
+  expect problems("name,formula,note{other}A,H2O,wet")
+    == ["line 1: lines have to end in LF or CR LF"]
+  expect problems("name,formula,note\nA,H2O,wet{other}B,CO2,dry")
+    == ["line 2: {csv.ErrorKind.wrong_cell_count.message()}"]
+}
+
 test "part of a name finds it, in any case" {
   matches = built_in().search(each("caff", "CAFF", " cAff "), 10)
   expect names(matches.best) == ["Caffeine", "Caffeine-d9", "Caffeic acid"]

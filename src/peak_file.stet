@@ -2,12 +2,14 @@
 import csv
 import ./elements { Mass }
 import ./ions { Mz }
+import ./line_breaks { may_be_several_lines }
 import ./peaks { Peak, PeakList }
 
 pub data BadLine { line: Int, problem: Problem }
 
 pub type Problem =
   | bad_csv(csv.ErrorKind)
+  | unusual_line_break
   | needs_header
   | several_mz_columns
   | wrong_width(Int)  // It holds the number of columns in the first row.
@@ -18,6 +20,7 @@ pub BadLine is Shown {
   fn text(self) -> Text {
     reason = match @problem {
       :bad_csv(kind) => "{kind.message()}"
+      :unusual_line_break => "lines have to end in LF, CR LF or CR"
       :needs_header => "more than two columns need a header that calls one of them mz or m/z"
       :several_mz_columns => "more than one column is called mz or m/z"
       :wrong_width(width) => "expected {width.with_noun("column", "columns")}, as in the first row"
@@ -100,8 +103,9 @@ pub fn parse(text: Str) -> PeakList {
   for line in body.split_in(line_ends) {
     start = end + 1
     end = start + line.size
-    if line.is_blank() or line.trim_start().starts_with("#") { continue }
     {
+      if may_be_several_lines(line) { fail Problem.unusual_line_break }
+      if line.is_blank() or line.trim_start().starts_with("#") { continue }
       if layout is some(known) {
         found.push(known.read_peak(line))
       } else {

@@ -24,6 +24,16 @@ test "a bad line has the same number whichever way lines end" {
   expect parse("100\r101\r\n102\n\rx") fails BadLine { line: 5, .. }
 }
 
+test "rows that are split by another kind of line break are refused" {
+  (first, second) = each(("195.0877", "217.0696"), ("# c", "195.0877"), ("mz,note", "195.0877,a"))
+  other = each("\u{b}", "\u{c}", "\u{85}", "\u{2028}", "\u{2029}")
+  expect parse("\n{first}{other}{second}") fails BadLine { line: 2, problem: :unusual_line_break }
+}
+
+test "a page break between lines hides no row" {
+  expect parse("195.0877 1.5e6\n\u{c}\n\u{c}138.0662 40\u{c}").peaks == two_peaks
+}
+
 test "a header says which columns to read" {
   text = each(
     "m/z Intensity\n195.0877 1.5e6\n138.0662 40",
