@@ -9,6 +9,8 @@
 - Are these the right adducts, losses, file formats and defaults? SPEC.md leaves them open, and
   README.md gives the ones chosen.
 - Should a compound with a charge of its own, such as choline, be allowed? Today it's refused.
+- Is `#N/A,195.0877`, under the header `name,mz`, a peak or a comment? Today the file is refused,
+  since a guess could lose a peak.
 
 ## Rules that must always hold
 1. A formula is accepted only if every element is in the table and every count is a positive

@@ -10,6 +10,7 @@ pub data BadLine { line: Int, problem: Problem }
 pub type Problem =
   | bad_csv(csv.ErrorKind)
   | unusual_line_break
+  | comment_or_peak
   | needs_header
   | several_mz_columns
   | wrong_width(Int)  // It holds the number of columns in the first row.
@@ -21,6 +22,7 @@ pub BadLine is Shown {
     reason = match @problem {
       :bad_csv(kind) => "{kind.message()}"
       :unusual_line_break => "lines have to end in LF, CR LF or CR"
+      :comment_or_peak => "this may be a peak or a comment: remove the #, or put a space after it"
       :needs_header => "more than two columns need a header that calls one of them mz or m/z"
       :several_mz_columns => "more than one column is called mz or m/z"
       :wrong_width(width) => "expected {width.with_noun("column", "columns")}, as in the first row"
@@ -88,6 +90,15 @@ fn Layout.read_peak(self, line: Str) -> Peak {
   Peak { mz, intensity }
 }
 
+fn is_comment(line: Str) -> Bool { line.trim_start().starts_with("#") }
+
+// Where the m/z isn't the first column, a peak's row may start with a label such as #1 or #N/A.
+fn Layout.may_be_peak(self, comment: Str) -> Bool {
+  if comment.trim_start().starts_with("# ") { return false }
+  _ = @read_peak(comment) catch _ { return false }
+  true
+}
+
 const byte_order_mark = "\u{feff}"
 
 const line_ends = ascii_set("\r\n")
@@ -105,8 +116,10 @@ pub fn parse(text: Str) -> PeakList {
     end = start + line.size
     {
       if may_be_several_lines(line) { fail Problem.unusual_line_break }
-      if line.is_blank() or line.trim_start().starts_with("#") { continue }
-      if layout is some(known) {
+      if line.is_blank() { continue }
+      if is_comment(line) {
+        if layout is some(known) and known.may_be_peak(line) { fail Problem.comment_or_peak }
+      } else if layout is some(known) {
         found.push(known.read_peak(line))
       } else {
         first = Layout.of(line)

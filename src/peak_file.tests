@@ -34,6 +34,20 @@ test "a page break between lines hides no row" {
   expect parse("195.0877 1.5e6\n\u{c}\n\u{c}138.0662 40\u{c}").peaks == two_peaks
 }
 
+test "a peak whose label starts with # isn't skipped as a comment" {
+  row = each("#1,195.0877", "#N/A,195.0877", " #,195.0877")
+  expect parse("id,mz\n{row}") fails BadLine { line: 2, problem: :comment_or_peak }
+}
+
+test "a row can still be commented out" {
+  text = each(
+    "id,mz\n# 1,138.0662\n#a note\n2,195.0877",
+    "mz,id\n#138.0662,1\n195.0877,2",
+    "195.0877\n#138.0662",
+  )
+  expect parse(text).peaks == [Peak { mz: 195.0877, intensity: none }]
+}
+
 test "a header says which columns to read" {
   text = each(
     "m/z Intensity\n195.0877 1.5e6\n138.0662 40",
@@ -67,6 +81,21 @@ test "a row that could be misread is refused" {
   expect parse("195,0877\t100") fails BadLine { line: 1, problem: :bad_mz("195,0877") }
   expect parse("195,0877 100") fails BadLine { line: 1, problem: :bad_intensity("0877 100") }
   expect parse("195.1,\"100") fails BadLine { line: 1, problem: :bad_csv(:unclosed_quote) }
+}
+
+fn refusal(text: Str) -> Text {
+  _ = parse(text) catch e { return "{e}" }
+  panic("it should be refused")
+}
+
+test refusal {
+  "1\u{c}2"     => "line 1: lines have to end in LF, CR LF or CR"
+  "id,mz\n#1,2" => "line 2: this may be a peak or a comment: remove the #, or put a space after it"
+  "1 2 3"       => "line 1: more than two columns need a header that calls one of them mz or m/z"
+  "mz,m/z"      => "line 1: more than one column is called mz or m/z"
+  "1\n2 3"      => "line 2: expected 1 column, as in the first row"
+  "1 high"      => "line 1: \"high\" isn't an intensity"
+  "1,\"2"       => "line 1: {csv.ErrorKind.unclosed_quote.message()}"
 }
 
 table Ending | text: Str {
