@@ -54,6 +54,13 @@ fn is_mz_name(name: Str) -> Bool { name == "mz" or name == "m/z" }
 
 // Only a row that names the m/z column is a header, so a mistyped first peak isn't skipped as one.
 fn Layout.of(first_row: Str) -> Layout {
+  claim if succeeds and result.has_header {
+    split_cells(first_row, result.separator).any(cell => {
+      name = cell.trim_chars("\"").lower_ascii()
+      name == "mz" or name == "m/z"
+    })
+  }
+
   separator: csv.Separator? = if first_row.has('\t') {
     '\t'
   } else if first_row.has(',') {
@@ -103,15 +110,46 @@ const byte_order_mark = "\u{feff}"
 
 const line_ends = ascii_set("\r\n")
 
+pub proof fn lines_end_at_cr_or_lf(byte: u8) {
+  claim line_ends.has(byte) == (byte == '\r' or byte == '\n')
+}
+
 // Returns the number of the line that starts after `before`, in which a CR LF is one line ending.
 fn line_number_after(before: Str) -> Int {
   1 + before.count("\n") + before.count("\r") - before.count("\r\n")
 }
 
-pub fn parse(text: Str) -> PeakList {
-  body = text.trim_prefix(byte_order_mark)
+spec fn is_row(line: Str) -> Bool {
+  not line.is_blank() and not line.trim_start().starts_with("#")
+}
+
+spec fn Layout.reads_as(self, rows: [Str], found: [Peak]) -> Bool {
+  found.size == rows.size
+    and every at, row in rows { @read_peak(row) returns peak and peak == found[at] }
+}
+
+// True if each row gives one of these peaks, in order, apart from a header in the first row.
+spec fn are_peaks_of(found: [Peak], rows: [Str]) -> Bool {
+  first = rows.first() else return found.size == 0
+  Layout.of(first) returns layout and layout.reads_as(rows[Int(layout.has_header)..], found)
+}
+
+// Returns the peaks in the order that they're written.
+fn read_peaks(body: Str) -> List<Peak> {
+  // No row is dropped, repeated or merged with another.
+  claim if succeeds {
+    are_peaks_of(result, body.split_in(line_ends).filter(is_row))
+  }
+
   var found = List<Peak>(), layout: Layout? = none, end = -1
-  for line in body.split_in(line_ends) {
+  lines = body.split_in(line_ends)
+  for at, line in lines {
+    spec rows = lines[..at].filter(is_row)
+
+    invariant are_peaks_of(found, rows)
+    invariant (layout is none) == (rows.size == 0)
+    invariant if layout is some(known) { Layout.of(rows[0]) returns first and first == known }
+
     start = end + 1
     end = start + line.size
     {
@@ -131,5 +169,13 @@ pub fn parse(text: Str) -> PeakList {
     }
   }
 
-  PeakList.new(found)
+  found
+}
+
+pub fn parse(text: Str) -> PeakList {
+  claim if succeeds {
+    is_permutation(result.peaks, read_peaks(text.trim_prefix("\u{feff}")))
+  }
+
+  PeakList.new(read_peaks(text.trim_prefix(byte_order_mark)))
 }
