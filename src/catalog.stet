@@ -43,6 +43,11 @@ pub BadRow is Shown {
 pub data BadCatalog { rows: List<BadRow> }
 
 fn Catalog.add(edit self, name: Str, formula_text: Str) {
+  claim if succeeds {
+    @names == old @names + [Text(name)]
+      and @formulas == old @formulas + [formula.parse(formula_text)]
+  }
+
   if name.is_empty() { fail Problem.blank_name }
   parsed = formula.parse(formula_text) catch e { fail Problem.bad_formula(e) }
   if parsed.terms.sum(term => i128(term.count)) > max_atoms { fail Problem.too_many_atoms }
@@ -51,8 +56,15 @@ fn Catalog.add(edit self, name: Str, formula_text: Str) {
   @formulas.push(parsed)
 }
 
+spec fn rows_of(text: Str) -> List<List<List<u8>>> {
+  csv.table_of(text.trim_prefix("\u{feff}").bytes, csv.guess_separator(text))
+}
+
 // Reads CSV or TSV whose header has the columns name and formula.
 pub fn parse(text: Str) -> Catalog {
+  // Each row after the header gives one compound.
+  claim if succeeds { result.size() == rows_of(text).size - 1 }
+
   var catalog = Catalog {}, bad_rows = List<BadRow>()
   {
     var reader = csv.named_reader(text, csv.guess_separator(text))
@@ -69,6 +81,12 @@ pub fn parse(text: Str) -> Catalog {
     ) else fail BadCatalog { rows: [BadRow { line: reader.line, problem: :missing_columns }] }
 
     while reader.next() {
+      invariant reader.separator_byte() == csv.guess_separator(text) and not reader.is_exact()
+      invariant if bad_rows.is_empty() {
+        1 + catalog.size() + csv.table_of(reader.remaining(), reader.separator_byte()).size
+          == rows_of(text).size
+      }
+
       catalog.add(
         unicode.trim(reader.row[name_column]),
         reader.row[formula_column].trim(),

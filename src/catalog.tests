@@ -14,6 +14,25 @@ test "a catalog is CSV or TSV, and may have other columns" {
     == [Compound { name: "2,3-Butanediol", formula: formula.parse("C4H10O2") }]
 }
 
+type Padding = plain | quoted | blank_line_after | cr_lf
+
+test "every row that's written is read, with its own formula" (rows: List<(u8, Padding)>) {
+  var text = each("", "\u{feff}") + "note,formula,name\n"
+  for at, (extra, padding) in rows {
+    row = "C{Int(extra) + 1},#{at % 3}"
+    text.add(match padding {
+      :plain => ",{row}\n"
+      :quoted => "\"two,\nlines\",{row}\n"
+      :blank_line_after => ",{row}\n\n"
+      :cr_lf => ",{row}\r\n"
+    })
+  }
+
+  catalog = parse(text)
+  expect catalog.names == List.filled_by(rows.size, at => "#{at % 3}")
+  expect catalog.formulas == rows.map(((extra, _)) => formula.parse("C{Int(extra) + 1}"))
+}
+
 test "every bad row is reported" {
   expect problems("name,formula\nA,C2Xx\nB,H2O\n ,H2O\nC,C0\nD,\nE,C5000000H5000001\nF,G,H\n") == [
     "line 2: Xx isn't in the table of elements",
