@@ -3,7 +3,8 @@
 ## Open questions about the spec
 - Are the masses right? Each is that of the element's most abundant isotope, and they were typed in
   with no reference at hand. They agree with a table of mass excesses in src/elements.tests, but that
-  was typed from memory too. Someone should compare src/elements.stet with NIST's table.
+  was typed from memory too. Someone should compare src/elements.stet with NIST's table. The
+  built-in catalog's formulas, and the masses that check them, are also from memory.
 - Which elements does the table need? It has 66 and deuterium, and lacks most lanthanides, Hf, Ta,
   Re, Os, Ir, Th and the unstable ones.
 - Are these the right adducts, losses, file formats and defaults? SPEC.md leaves them open, and

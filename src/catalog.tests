@@ -1,3 +1,5 @@
+import ./composition { Composition }
+
 fn names(compounds: [Compound]) -> List<Text> { compounds.map(compound => compound.name) }
 
 fn problems(text: Str) -> List<Text> {
@@ -92,4 +94,96 @@ test "names needn't be ASCII" {
 
 test "any rows are read or refused without a panic" (rows: Text) {
   _ = problems("name,formula\n{rows}")
+}
+
+// Published monoisotopic masses. Don't work them out from compounds.csv, which they check.
+const known_masses: List<(Text, F64)> = [
+  ("Acetaminophen", 151.0633),
+  ("Acetylcarnitine", 203.1158),
+  ("Adenine", 135.0545),
+  ("Adenosine", 267.0968),
+  ("Adenosine diphosphate (ADP)", 427.0294),
+  ("Adenosine monophosphate (AMP)", 347.0631),
+  ("Adenosine triphosphate (ATP)", 506.9957),
+  ("Alanine", 89.0477),
+  ("Angiotensin II", 1045.5345),
+  ("Arginine", 174.1117),
+  ("Ascorbic acid", 176.0321),
+  ("Asparagine", 132.0535),
+  ("Aspartic acid", 133.0375),
+  ("Aspirin", 180.0423),
+  ("Atrazine", 215.0938),
+  ("Betaine", 117.0790),
+  ("Biotin", 244.0882),
+  ("2,3-Bisphosphoglyceric acid", 265.9593),
+  ("Bradykinin", 1059.5614),
+  ("Caffeic acid", 180.0423),
+  ("Caffeine", 194.0804),
+  ("Caffeine-d9", 203.1369),
+  ("Carbamazepine", 236.0950),
+  ("Carnitine", 161.1052),
+  ("Cholesterol", 386.3549),
+  ("Cholic acid", 408.2876),
+  ("Citric acid", 192.0270),
+  ("Cortisol", 362.2093),
+  ("Creatine", 131.0695),
+  ("Creatinine", 113.0589),
+  ("Cysteine", 121.0197),
+  ("Diclofenac", 295.0167),
+  ("Dopamine", 153.0790),
+  ("Fluoxetine", 309.1340),
+  ("Folic acid", 441.1397),
+  ("Fructose", 180.0634),
+  ("Glucose", 180.0634),
+  ("Glucose 6-phosphate", 260.0297),
+  ("Glutamic acid", 147.0532),
+  ("Glutamine", 146.0691),
+  ("Glutathione", 307.0838),
+  ("Glycine", 75.0320),
+  ("Hippuric acid", 179.0582),
+  ("Histidine", 155.0695),
+  ("Ibuprofen", 206.1307),
+  ("Insulin (human)", 5803.6377),
+  ("Isoleucine", 131.0946),
+  ("Lactic acid", 90.0317),
+  ("Leucine", 131.0946),
+  ("Leucine enkephalin", 555.2693),
+  ("Lysine", 146.1055),
+  ("Methionine", 149.0510),
+  ("Nicotine", 162.1157),
+  ("Oleic acid", 282.2559),
+  ("Palmitic acid", 256.2402),
+  ("Perfluorooctanoic acid (PFOA)", 413.9737),
+  ("Phenylalanine", 165.0790),
+  ("Proline", 115.0633),
+  ("Quercetin", 302.0427),
+  ("Reserpine", 608.2734),
+  ("Riboflavin", 376.1383),
+  ("Serine", 105.0426),
+  ("Serotonin", 176.0950),
+  ("Succinic acid", 118.0266),
+  ("Sucrose", 342.1162),
+  ("Taurine", 125.0147),
+  ("Testosterone", 288.2089),
+  ("Theobromine", 180.0647),
+  ("Theophylline", 180.0647),
+  ("Threonine", 119.0582),
+  ("Thyroxine", 776.6867),
+  ("Tryptophan", 204.0899),
+  ("Tyrosine", 181.0739),
+  ("Uric acid", 168.0283),
+  ("Valine", 117.0790),
+  ("Verapamil", 454.2832),
+]
+
+test "each built-in compound has its published mass" {
+  catalog = built_in()
+  expect catalog.names == known_masses.map(((name, _)) => name)
+
+  wrong = known_masses.filter(((name, published)) => {
+    mass = Composition.of(catalog.named(name)[0].formula).mass()
+    (F64(mass) - published).abs() >= 0.0001
+  })
+
+  expect wrong == []
 }
