@@ -41,7 +41,18 @@ pub fn Composition.is_possible(self) -> Bool {
     and Element.all.any(element => @count(element) > 0)
 }
 
-pub fn Composition.mass(self) -> Mass { Element.all.sum(element => element.mass * @count(element)) }
+pub fn Composition.mass(self) -> Mass {
+  claim result.units == Element.all.sum(element => element.mass.units * @count(element))
+
+  // Something that exists weighs at least as much as any one of its atoms.
+  claim if @is_possible() {
+    every element: Element {
+      if @count(element) > 0 { result >= element.mass > 1 }
+    }
+  }
+
+  Element.all.sum(element => element.mass * @count(element))
+}
 
 // In Hill notation, carbon and hydrogen come first if there's any carbon, and the other elements
 // are in alphabetical order.

@@ -39,7 +39,22 @@ pub data Change { group: Group, count: Int }
 
 pub data Recipe { molecules: Int, changes: List<Change> }
 
-pub fn Recipe.charge(self) -> Int { @changes.sum(change => change.count * change.group.charge) }
+// The charge that a change adds. This doesn't read Group's column, so that it checks it.
+pub spec fn charge_from(change: Change) -> Int {
+  match change.group {
+    :proton | :sodium | :potassium | :ammonium => change.count
+    :chloride | :formate | :acetate => -change.count
+    :water | :ammonia | :carbon_dioxide => 0
+  }
+}
+
+pub spec fn net_charge(changes: [Change]) -> Int { changes.sum(change => charge_from(change)) }
+
+pub fn Recipe.charge(self) -> Int {
+  claim result == net_charge(@changes)
+
+  @changes.sum(change => change.count * change.group.charge)
+}
 
 // Returns the usual notation, such as [2M+H+Na-H2O]2+.
 pub fn Recipe.label(self) -> Text {
