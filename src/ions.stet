@@ -86,6 +86,8 @@ pub fn expected(compound: Composition, max_charge: ChargeLimit, polarity: Polari
     }
   }
 
+  claim every ion in result { recipes.is_allowed(ion.recipe, max_charge, polarity) }
+
   // No possible ion is left out.
   claim every recipe in recipes.up_to(max_charge, polarity) {
     if Ion.of(compound, recipe) returns some(ion) { result.has(ion) }

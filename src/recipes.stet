@@ -74,8 +74,20 @@ fn multiplier_text(number: Int) -> Text {
   if number.abs() == 1 { "" } else { "{number.abs()}" }
 }
 
+// True of a monomer, dimer or trimer whose charge has the polarity's sign and is within the limit.
+pub spec fn is_allowed(recipe: Recipe, max_charge: Int, polarity: Polarity) -> Bool {
+  charge = net_charge(recipe.changes)
+  1 <= recipe.molecules <= 3 and match polarity {
+    :positive => 1 <= charge <= max_charge
+    :negative => -max_charge <= charge <= -1
+  }
+}
+
 // Returns each way to get this many charges from protons and at most one other kind of carrier.
 fn adducts(polarity: Polarity, charges: Int) -> List<List<Change>> {
+  claim every adduct in result { net_charge(adduct) == polarity.sign * charges }
+  claim result.size > 0
+
   var found: List<List<Change>> = [[Change { group: :proton, count: polarity.sign * charges }]]
   for carrier in polarity.carriers {
     for count in 1..=charges {
@@ -93,19 +105,56 @@ fn repeats_another(adduct: [Change], loss: Group) -> Bool {
   loss == :ammonia and adduct.any(change => change.group == :ammonium)
 }
 
-// Returns the recipes by number of molecules and then by charge, with each adduct before its
-// losses.
-pub fn up_to(max_charge: ChargeLimit, polarity: Polarity) -> List<Recipe> {
+// Returns the recipes with this many molecules and charges, with each adduct before its losses.
+fn of_size(molecules: Int, charges: Int, polarity: Polarity) -> List<Recipe> {
+  claim result.size > 0
+  claim every recipe in result {
+    recipe.molecules == molecules and net_charge(recipe.changes) == polarity.sign * charges
+  }
+
   var found = List<Recipe>()
-  for molecules in 1..=max_molecules {
-    for charges in 1..=max_charge {
-      for adduct in adducts(polarity, charges) {
-        found.push(Recipe { molecules, changes: adduct })
-        for loss in neutral_losses {
-          if repeats_another(adduct, loss) { continue }
-          found.push(Recipe { molecules, changes: adduct + [Change { group: loss, count: -1 }] })
-        }
+  for adduct in adducts(polarity, charges) {
+    found.push(Recipe { molecules, changes: adduct })
+    for loss in neutral_losses {
+      if repeats_another(adduct, loss) { continue }
+      found.push(Recipe { molecules, changes: adduct + [Change { group: loss, count: -1 }] })
+    }
+  }
+
+  found
+}
+
+spec fn has_size(recipes: [Recipe], molecules: Int, charges: Int) -> Bool {
+  any recipe in recipes {
+    recipe.molecules == molecules and net_charge(recipe.changes).abs() == charges
+  }
+}
+
+// Returns the recipes by number of molecules and then by charge.
+pub fn up_to(max_charge: ChargeLimit, polarity: Polarity) -> List<Recipe> {
+  claim every recipe in result { is_allowed(recipe, max_charge, polarity) }
+
+  // A monomer, a dimer and a trimer are tried at every charge up to the limit.
+  claim every molecules in 1..=3 {
+    every charges in 1..=max_charge { has_size(result, molecules, charges) }
+  }
+
+  var found = List<Recipe>()
+  for molecules in 1..max_molecules + 1 {
+    invariant every recipe in found { is_allowed(recipe, max_charge, polarity) }
+    invariant every fewer in 1..molecules {
+      every charges in 1..=max_charge { has_size(found, fewer, charges) }
+    }
+
+    for charges in 1..max_charge + 1 {
+      invariant every recipe in found { is_allowed(recipe, max_charge, polarity) }
+      invariant every fewer in 1..molecules {
+        every each_charge in 1..=max_charge { has_size(found, fewer, each_charge) }
       }
+
+      invariant every lower in 1..charges { has_size(found, molecules, lower) }
+
+      found.append(of_size(molecules, charges, polarity))
     }
   }
 
