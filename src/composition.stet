@@ -59,9 +59,23 @@ pub fn Composition.mass(self) -> Mass {
 pub fn Composition.hill_formula(self) -> Formula {
   require @is_possible()
 
+  claim every term in result.terms { term.count == @count(term.element) }
+  claim every element: Element {
+    result.terms.count(term => term.element == element) == if @count(element) > 0 { 1 } else { 0 }
+  }
+
   var present = Element.all.filter(element => @count(element) > 0)
+  prove every element: Element { Element.all.count(other => other == element) == 1 }
+  prove every element: Element {
+    present.count(other => other == element) == if @count(element) > 0 { 1 } else { 0 }
+  }
+
   if @count(:carbon) > 0 {
     present.sort_by(element => (element != :carbon, element != :hydrogen))
+  }
+
+  prove every element: Element {
+    present.count(other => other == element) == if @count(element) > 0 { 1 } else { 0 }
   }
 
   Formula { terms: present.map(element => Term { element, count: @count(element) }) }
