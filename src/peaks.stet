@@ -50,6 +50,10 @@ pub fn PeakList.hits(self, expected: Mz, tolerance: Tolerance) -> List<Hit> {
     }
   }
 
+  // Each of them is there once, even if another peak is just like it.
+  claim result.map(hit => hit.peak)
+    == @peaks.filter(peak => is_within(peak.mz, expected, tolerance))
+
   claim every hit in result { is_error_of(hit.error, hit.peak.mz, expected) }
 
   // Rounding never makes a hit look as if it's out of tolerance.

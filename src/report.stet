@@ -4,12 +4,20 @@ import unicode
 import ./catalog { Compound, Matches }
 import ./composition { Composition }
 import ./elements { Mass }
+import ./formula
 import ./ions { Ion }
-import ./peaks { Hit, PeakList, Tolerance }
+import ./peaks { Hit, PeakList, Ppm, Tolerance }
 
 type ShownMass = Decimal(5)
 
+// True if the text is the nearest number that has five places.
+spec fn shows_mass(text: Str, mass: Mass) -> Bool {
+  ShownMass.read(text) is some(shown) and (shown.units * 10_000 - mass.units).abs() <= 5_000
+}
+
 fn mass_text(mass: Mass) -> Text {
+  claim shows_mass(result, mass)
+
   shown = ShownMass.from_decimal(mass, :half_even) else panic("fewer places always fit")
   shown.text()
 }
@@ -31,6 +39,9 @@ pub fn heading(compound: Compound) -> Text {
 }
 
 fn ion_cells(ion: Ion) -> List<Text> {
+  claim result.size == 3 and shows_mass(result[2], ion.mz)
+  claim formula.parse(result[1]) == ion.atoms.hill_formula()
+
   [ion.recipe.label(), ion.atoms.hill_formula().write(), mass_text(ion.mz)]
 }
 
@@ -45,19 +56,50 @@ pub fn tolerance_text(tolerance: Tolerance) -> Text {
 }
 
 fn hit_cells(hit: Hit) -> List<Text> {
+  claim result.size == 3 and shows_mass(result[0], hit.peak.mz)
+  claim Ppm.read(result[1].trim_prefix("+")) == hit.error
+
   error = if hit.error > 0 { "+{hit.error}" } else { "{hit.error}" }
   [mass_text(hit.peak.mz), error, hit.peak.intensity else ""]
 }
 
 // There's a row for each pair of an ion and a peak, since either may match several of the other.
-pub fn hit_table(expected: [Ion], observed: PeakList, tolerance: Tolerance, source: Str) -> Text {
-  var rows: List<List<Text>> = [["ion", "formula", "m/z", "observed", "ppm", "intensity"]]
+fn hit_rows(expected: [Ion], observed: PeakList, tolerance: Tolerance) -> List<List<Text>> {
+  claim result == expected.flat_map(ion => {
+    observed.hits(ion.mz, tolerance).map(hit => ion_cells(ion) + hit_cells(hit))
+  })
+
+  // There are as many rows as there are pairs within the tolerance.
+  claim result.size == expected.sum(ion => {
+    observed.peaks.count(peak => peaks.is_within(peak.mz, ion.mz, tolerance))
+  })
+
+  var rows = List<List<Text>>()
   for ion in expected {
     for hit in observed.hits(ion.mz, tolerance) { rows.push(ion_cells(ion) + hit_cells(hit)) }
   }
 
-  hit_count = rows.size - 1
-  summary = "{hit_count.with_noun("hit", "hits")} within {tolerance_text(tolerance)} in {source}\n"
-  if hit_count == 0 { return summary }
-  summary + unicode.format_table(rows, [:left, :left, :right, :right, :right, :right])
+  rows
+}
+
+fn hit_summary(hit_count: Int, tolerance: Tolerance, source: Str) -> Text {
+  "{hit_count.with_noun("hit", "hits")} within {tolerance_text(tolerance)} in {source}\n"
+}
+
+fn format_hits(take rows: List<List<Text>>) -> Text {
+  rows.insert(0, ["ion", "formula", "m/z", "observed", "ppm", "intensity"])
+  unicode.format_table(rows, [:left, :left, :right, :right, :right, :right])
+}
+
+pub fn hit_table(expected: [Ion], observed: PeakList, tolerance: Tolerance, source: Str) -> Text {
+  claim if hit_rows(expected, observed, tolerance) returns rows {
+    result
+      == hit_summary(rows.size, tolerance, source)
+        + if rows.size > 0 { format_hits(rows) } else { "" }
+  }
+
+  rows = hit_rows(expected, observed, tolerance)
+  summary = hit_summary(rows.size, tolerance, source)
+  if rows.is_empty() { return summary }
+  summary + format_hits(rows)
 }
