@@ -53,6 +53,13 @@ fn read_catalog(file: cli.File?) -> Catalog {
 }
 
 fn load_peaks(edit shell: Session, path: Path) -> Text {
+  // The session gets all of the file's peaks, or else it's left as it was.
+  claim before Session.load(_, _, given) {
+    last read_text returned contents and peak_file.parse(contents) == given
+  }
+
+  claim if succeeds { Session.load called } else { identical(shell, old shell) }
+
   text = read_text(path)
   observed = peak_file.parse(text) catch e { fail mistake("{path}: {e}") }
   shell.load("{path}", observed)

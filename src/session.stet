@@ -34,7 +34,18 @@ pub Refusal is Shown {
   }
 }
 
+// True if the reply ends with the hits of the picked compound, for the peaks and settings that the
+// session has now. Nothing is owed until there's both a compound and a peak list.
+spec fn Session.has_hits_shown(self, reply: [u8]) -> Bool {
+  (some(compound), some(loaded)) = (@picked, @loaded) else return true
+  expected =
+    ions.expected(Composition.of(compound.formula), @settings.max_charge, @settings.polarity)
+  reply.ends_with(report.hit_table(expected, loaded.observed, @settings.tolerance, loaded.name))
+}
+
 pub fn Session.new(take catalog: Catalog, settings: Settings) -> Session {
+  claim result.settings == settings and result.picked is none and result.loaded is none
+
   Session { catalog, settings }
 }
 
@@ -42,6 +53,13 @@ pub fn Session.catalog_size(self) -> Size { @catalog.size() }
 
 // A whole name or an only match is picked at once. Otherwise the best matches are offered.
 pub fn Session.search(edit self, typed: Str) -> Text {
+  claim identical(self, Session { ..old self, choices: @choices, picked: @picked })
+  claim if succeeds and @choices.is_empty() {
+    @picked is not none and @has_hits_shown(result)
+  } else {
+    @picked == old @picked
+  }
+
   @choices = []
   named = @catalog.named(typed)
   matches = if named.is_empty() {
@@ -65,6 +83,14 @@ pub fn Session.search(edit self, typed: Str) -> Text {
 pub fn Session.completions(self, typed: Str) -> List<Text> { @catalog.matching_names(typed) }
 
 pub fn Session.choose(edit self, number: Int) -> Text {
+  claim succeeds == (1 <= number <= @choices.size)
+  claim if succeeds {
+    identical(self, Session { ..old self, picked: @choices[number - 1] })
+      and @has_hits_shown(result)
+  } else {
+    identical(self, old self)
+  }
+
   compound = @choices.get(number - 1) else fail Refusal.no_choice(number)
   @pick(compound)
 }
@@ -75,11 +101,17 @@ fn Session.pick(edit self, compound: Compound) -> Text {
 }
 
 pub fn Session.set_charge(edit self, max_charge: ChargeLimit) -> Text {
+  claim identical(self, Session { ..old self, settings: Settings { ..old @settings, max_charge } })
+  claim @has_hits_shown(result)
+
   @settings.max_charge = max_charge
   @after_new_ions("The highest charge is {max_charge}.\n")
 }
 
 pub fn Session.set_mode(edit self, polarity: Polarity) -> Text {
+  claim identical(self, Session { ..old self, settings: Settings { ..old @settings, polarity } })
+  claim @has_hits_shown(result)
+
   @settings.polarity = polarity
   @after_new_ions("The mode is {polarity.name}.\n")
 }
@@ -90,11 +122,18 @@ fn Session.after_new_ions(self, news: Str) -> Text {
 }
 
 pub fn Session.set_tolerance(edit self, tolerance: Tolerance) -> Text {
+  claim identical(self, Session { ..old self, settings: Settings { ..old @settings, tolerance } })
+  claim @has_hits_shown(result)
+
   @settings.tolerance = tolerance
   @after_new_hits("The tolerance is {report.tolerance_text(tolerance)}.\n")
 }
 
 pub fn Session.load(edit self, file_name: Str, take observed: PeakList) -> Text {
+  claim identical(self, Session { ..old self, loaded: @loaded })
+  claim @loaded is some(loaded) and loaded.observed == old observed
+  claim @has_hits_shown(result)
+
   name = printf.replace_control_chars(file_name)
   news = "Loaded {observed.peaks.size.with_noun("peak", "peaks")} from {name}.\n"
   @loaded = LoadedPeaks { name, observed }
@@ -102,6 +141,8 @@ pub fn Session.load(edit self, file_name: Str, take observed: PeakList) -> Text 
 }
 
 pub fn Session.unload(edit self) -> Text {
+  claim identical(self, Session { ..old self, loaded: none })
+
   loaded = @loaded.take() else fail Refusal.no_peaks
   "Unloaded {loaded.name}.\n"
 }
@@ -117,6 +158,9 @@ fn Session.after_new_hits(self, news: Str) -> Text {
 pub fn Session.show_ions(self) -> Text { @report(@picked else fail Refusal.no_compound, :ions) }
 
 pub fn Session.show_hits(self) -> Text {
+  claim succeeds == (@picked is not none and @loaded is not none)
+  claim if succeeds { @has_hits_shown(result) }
+
   compound = @picked else fail Refusal.no_compound
   if @loaded is none { fail Refusal.no_peaks }
   @report(compound, :hits)
@@ -126,6 +170,8 @@ type Tables = ions | hits | both
 
 // The hits come last, so that they stay on the screen. They're left out if no peaks are loaded.
 fn Session.report(self, compound: Compound, tables: Tables) -> Text {
+  claim if @picked == compound and tables is not :ions { @has_hits_shown(result) }
+
   Settings { max_charge, polarity, tolerance } = @settings
   expected = ions.expected(Composition.of(compound.formula), max_charge, polarity)
   var text = report.heading(compound)
