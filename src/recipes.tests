@@ -1,4 +1,5 @@
 import ./elements { Element }
+import ./model
 
 fn labels(recipes: [Recipe]) -> Text { recipes.map(recipe => recipe.label()).join(" ") }
 
@@ -42,4 +43,11 @@ test "no two recipes make the same ion" {
   })
 
   expect Set.of(ions).size == all.size
+}
+
+test "at the highest charge, the recipes are the model's" {
+  polarity = each(Polarity.all)
+  large = model.Atoms { counts: [200, 200, 200, 200, 0, 0, 0] }
+  expect up_to(100, polarity).map(recipe => recipe.label())
+    == model.ions(large, 100, polarity == :positive).map(ion => ion.label)
 }
