@@ -1,6 +1,7 @@
 // These tests run the real main on a simulated machine.
 import extra/tui
 import server/scenarios { CommandResult, HostProcess, becomes_true, run_command, start_command }
+import ./shell_model { Shell, Step }
 
 const small_catalog = "name,formula\nArgon,Ar\nTwin,H2\nTwin,He\nTwins,Ne\n\"Odd\u{1b}[2J\",Xe\n"
 
@@ -192,6 +193,51 @@ test "there are no hits without a peak list" with scenarios {
       == "adducts: no peak list is loaded\n"
     expect refusal(":unload\n") == "adducts: no peak list is loaded\n"
   })
+}
+
+// True if the words are the same, or `shown` is `exact` rounded to two or five places. The extra
+// hundredth of a place allows for the program's masses, which are rounded to nine.
+fn is_shown_as(exact: Str, shown: Str) -> Bool {
+  if shown == exact { return true }
+  places = (shown.cut('.').1 else "").size
+  (some(wanted), some(number)) = (exact.to_float(), shown.to_float()) else return false
+  places is 2 | 5 and (number - wanted).abs() * F64(10.pow(places)) <= 0.51
+}
+
+fn is_same_line(modeled: Str, printed: Str) -> Bool {
+  (exact, shown) = (modeled.words().list(), printed.words().list())
+  exact.size == shown.size and every at, word in exact { is_shown_as(word, shown[at]) }
+}
+
+fn check_against_model(steps: [Step]) {
+  var modeled = Shell {}
+  for step in steps { modeled.run(step) }
+
+  scenarios.run(main, autostart: false, () => {
+    for (name, contents) in shell_model.files() { scenarios.write_file("./{name}", contents) }
+    finished =
+      run_command("--catalog catalog", input: steps.map(step => "{step.line()}\n").join(""))
+    printed = finished.stdout.lines()
+    for at, line in modeled.printed {
+      // Comparing the texts makes a failure show both.
+      shown = printed.get(at) else "(nothing)"
+      if not is_same_line(line, shown) { expect shown == line }
+    }
+
+    expect printed.size == modeled.printed.size
+    expect finished.stderr.lines().size == modeled.refusals
+    expect finished.exit_code == if modeled.refusals > 0 { 1 } else { 0 }
+  })
+}
+
+type Steps = List<Step> where it.size <= 12
+
+test "any commands print what the model does" (steps: Steps) with scenarios {
+  check_against_model(steps)
+}
+
+test "any commands print what the model does, once there are hits" (steps: Steps) with scenarios {
+  check_against_model([Step.pick(:glycine), :load(:narrow)] + steps + [Step.hits])
 }
 
 fn screen(shell: HostProcess) -> Text {

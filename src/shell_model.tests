@@ -1,0 +1,150 @@
+// A plain model of a whole session, for main.tests. It uses none of the program's code.
+import ./model { Atoms }
+
+// Glycine and its isomer differ only in name, and ethane can't lose water by itself.
+pub table Compound | formula: Str | atoms: Atoms {
+  glycine          | "C2H5NO2"    | Atoms { counts: [2, 5, 1, 2, 0, 0, 0] }
+  nitroethane      | "C2H5NO2"    | Atoms { counts: [2, 5, 1, 2, 0, 0, 0] }
+  ethane           | "C2H6"       | Atoms { counts: [2, 6, 0, 0, 0, 0, 0] }
+}
+
+// The peaks are unsorted, some are repeated, and several are near the same ion.
+pub table PeakFile | positions: [F64] {
+  narrow           | [98.0212, 76.0393, 74.0248, 76.0393, 76.0391, 31.0542, 29.0397, 500.0]
+  wide             | [151.0713, 76.0412, 38.5233, 149.0571, 110.0014, 53.0359, 58.0287, 65.0164]
+  empty            | []
+}
+
+pub table Tolerance | ppm: F64 {
+  tight             | 0.5
+  usual             | 5.0
+  loose             | 3000.0
+}
+
+type Charge = Int where 1 <= it <= 3
+
+pub type Step =
+  | pick(Compound)
+  | load(PeakFile)
+  | load_bad_file
+  | unload
+  | ppm(Tolerance)
+  | charge(Charge)
+  | mode(is_positive: Bool)
+  | ions
+  | hits
+
+fn mode_name(is_positive: Bool) -> Str {
+  if is_positive { "positive" } else { "negative" }
+}
+
+pub fn Step.line(self) -> Text {
+  match self {
+    :pick(compound) => compound.name
+    :load(file) => ":load {file.name}"
+    :load_bad_file => ":load bad"
+    :unload => ":unload"
+    :ppm(tolerance) => ":ppm {tolerance.ppm}"
+    :charge(charge) => ":charge {charge}"
+    :mode(is_positive) => ":mode {mode_name(is_positive)}"
+    :ions => ":ions"
+    :hits => ":hits"
+  }
+}
+
+// Returns the files that the steps need. A peak's intensity is its row's number, to tell it apart.
+pub fn files() -> List<(Text, Text)> {
+  compounds = Compound.all.map(compound => "{compound.name},{compound.formula}\n").join("")
+  var found: List<(Text, Text)> = [
+    ("catalog", "name,formula\n{compounds}"),
+    ("bad", "76.0393\nx\n"),
+  ]
+  for file in PeakFile.all {
+    rows = List.filled_by(file.positions.size, at => "{file.positions[at]} {at}\n")
+    found.push((file.name, rows.join("")))
+  }
+
+  found
+}
+
+pub data Shell {
+  picked: Compound? = none,
+  loaded: PeakFile? = none,
+  ppm: F64 = 5.0,
+  charge: Int = 2,
+  is_positive: Bool = true,
+  printed: List<Text> = [],  // Its numbers aren't rounded, and its columns aren't lined up.
+  refusals: Int = 0,
+}
+
+fn Shell.print_tables(edit self, has_ions: Bool, has_hits: Bool) {
+  compound = @picked else return
+  ions = model.ions(compound.atoms, @charge, @is_positive)
+  @printed.push("{compound.name}: {compound.formula}, {compound.atoms.mass()} Da")
+  @printed.push("{ions.size} ions in {mode_name(@is_positive)} mode, with charges up to {@charge}")
+  if has_ions {
+    @printed.push("ion formula m/z")
+    for ion in ions {
+      @printed.push("{ion.label} {ion.atoms.hill_formula()} {ion.mz}")
+    }
+  }
+
+  if has_hits and @loaded is some(file) {
+    rows = ions.flat_map(ion => hit_rows(ion, file, @ppm))
+    if has_ions { @printed.push("") }
+    @printed.push("{rows.size.with_noun("hit", "hits")} within {@ppm} ppm in {file.name}")
+    if rows.size > 0 { @printed.push("ion formula m/z observed ppm intensity") }
+    @printed.append(rows)
+  }
+}
+
+fn hit_rows(ion: model.Ion, file: PeakFile, ppm: F64) -> List<Text> {
+  rows = List.filled_by(file.positions.size, at => at).sorted_by(at => file.positions[at])
+  rows.filter_map(at => {
+    observed = file.positions[at]
+    error = (observed - ion.mz) / ion.mz * 1e6
+    if error.abs() > ppm { return none }
+    "{ion.label} {ion.atoms.hill_formula()} {ion.mz} {observed} {error} {at}"
+  })
+}
+
+pub fn Shell.run(edit self, step: Step) {
+  match step {
+    :pick(compound) => {
+      @picked = compound
+      @print_tables(true, true)
+    }
+    :load(file) => {
+      @loaded = file
+      @printed.push("Loaded {file.positions.size} peaks from {file.name}.")
+      @print_tables(false, true)
+    }
+    :load_bad_file => @refusals += 1
+    :unload => if @loaded.take() is some(file) {
+      @printed.push("Unloaded {file.name}.")
+    } else {
+      @refusals += 1
+    }
+    :ppm(tolerance) => {
+      @ppm = tolerance.ppm
+      @printed.push("The tolerance is {@ppm} ppm.")
+      if @loaded is not none { @print_tables(false, true) }
+    }
+    :charge(charge) => {
+      @charge = charge
+      @printed.push("The highest charge is {charge}.")
+      @print_tables(true, true)
+    }
+    :mode(is_positive) => {
+      @is_positive = is_positive
+      @printed.push("The mode is {mode_name(is_positive)}.")
+      @print_tables(true, true)
+    }
+    :ions => if @picked is none { @refusals += 1 } else { @print_tables(true, false) }
+    :hits => if @picked is none or @loaded is none {
+      @refusals += 1
+    } else {
+      @print_tables(false, true)
+    }
+  }
+}
