@@ -240,6 +240,28 @@ test "any commands print what the model does, once there are hits" (steps: Steps
   check_against_model([Step.pick(:glycine), :load(:narrow)] + steps + [Step.hits])
 }
 
+test ":help lists every command" with scenarios {
+  with_tool(() => {
+    expect output("", ":help\n").lines().map(line => line.cut(' ').0) == [
+      "NAME", "NUMBER", ":load", ":unload", ":ppm", ":charge", ":mode", ":ions", ":hits", ":help",
+      ":quit",
+    ]
+  })
+}
+
+test "a peak list with bare CRs and no intensities gives all of its hits" with scenarios {
+  with_tool(() => {
+    scenarios.write_file("mac.txt", "# c\r195.0877\r217.0696\r")
+    expect output("--peaks mac.txt --charge 1", "caffeine\n").ends_with("""
+      2 hits within 5 ppm in mac.txt
+      ion      formula            m/z   observed    ppm  intensity
+      [M+H]+   C8H11N4O2    195.08765  195.08770  +0.25
+      [M+Na]+  C8H10N4NaO2  217.06960  217.06960  +0.02
+
+      """)
+  })
+}
+
 fn screen(shell: HostProcess) -> Text {
   var pane = tui.Pane.new(80, 24, 0)
   _ = pane.push(shell.terminal_output().bytes)
@@ -275,6 +297,13 @@ test "Up recalls a line, Ctrl-C drops one, and Ctrl-D leaves" with scenarios {
     press(shell, "zzz\u{3}", "zzz")
     press(shell, ":ppm 4\r", "The tolerance is 4 ppm.")
     shell.type_text("\u{4}")
+    expect shell.wait_for_exit(1s) == 0
+  })
+}
+
+test ":quit leaves the editor" with scenarios {
+  with_editor(shell => {
+    shell.type_text(":quit\r")
     expect shell.wait_for_exit(1s) == 0
   })
 }

@@ -23,3 +23,9 @@ awk 'BEGIN { for (i = 1000000; i > 0; i--) printf "%.3f\n", i / 1000 }' > large.
 printf 'comp\ncompound 999999\n' | "$PROGRAM" --catalog large.csv --peaks large.txt > out
 expect_line 'to see the other 999990\.$'
 expect_line '^\[M+H\]+ *C8H11N4O2 *195.08765 *195.08800 *+1.78$'
+expect_line '^Loaded 1,000,000 peaks '
+
+# The same peaks, with a bare CR after each.
+tr '\n' '\r' < large.txt > mac.txt
+"$PROGRAM" --peaks mac.txt < /dev/null > out
+expect_line '^Loaded 1,000,000 peaks '
