@@ -18,6 +18,12 @@ pub spec fn atoms_left(compound: Composition, recipe: Recipe, element: Element) 
   recipe.molecules * compound.count(element) + gained(recipe.changes, element)
 }
 
+// True if the recipe leaves an atom, and no negative count.
+pub spec fn is_possible(compound: Composition, recipe: Recipe) -> Bool {
+  (every element: Element { atoms_left(compound, recipe, element) >= 0 })
+    and (any element: Element { atoms_left(compound, recipe, element) > 0 })
+}
+
 // True if `mz` is the m/z, to the nearest billionth, of atoms of this mass that have lost an
 // electron for each positive charge or gained one for each negative charge.
 pub spec fn is_mz_of(mz: Mass, mass: Mass, charge: Int) -> Bool {
@@ -62,9 +68,7 @@ fn apply(compound: Composition, recipe: Recipe) -> Composition {
 pub fn Ion.of(compound: Composition, recipe: Recipe) -> Ion? {
   require recipe.charge() != 0
 
-  claim (result is not none)
-    == ((every element: Element { atoms_left(compound, recipe, element) >= 0 })
-      and (any element: Element { atoms_left(compound, recipe, element) > 0 }))
+  claim (result is not none) == is_possible(compound, recipe)
   claim if result is some(ion) {
     ion.recipe == recipe
       and is_mz_of(ion.mz, ion.atoms.mass(), recipe.charge())
@@ -92,6 +96,10 @@ pub fn expected(compound: Composition, max_charge: ChargeLimit, polarity: Polari
   claim every recipe in recipes.up_to(max_charge, polarity) {
     if Ion.of(compound, recipe) returns some(ion) { result.has(ion) }
   }
+
+  // Each possible recipe gives one ion, since a repeated ion would repeat its hits too.
+  claim result.map(ion => ion.recipe)
+    == recipes.up_to(max_charge, polarity).filter(recipe => is_possible(compound, recipe))
 
   recipes.up_to(max_charge, polarity).filter_map(recipe => Ion.of(compound, recipe))
 }
