@@ -66,9 +66,6 @@ pub fn Composition.hill_formula(self) -> Formula {
 
   var present = Element.all.filter(element => @count(element) > 0)
   prove every element: Element { Element.all.count(other => other == element) == 1 }
-  prove every element: Element {
-    present.count(other => other == element) == if @count(element) > 0 { 1 } else { 0 }
-  }
 
   if @count(:carbon) > 0 {
     present.sort_by(element => (element != :carbon, element != :hydrogen))

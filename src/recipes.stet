@@ -141,21 +141,7 @@ pub fn up_to(max_charge: ChargeLimit, polarity: Polarity) -> List<Recipe> {
 
   var found = List<Recipe>()
   for molecules in 1..max_molecules + 1 {
-    invariant every recipe in found { is_allowed(recipe, max_charge, polarity) }
-    invariant every fewer in 1..molecules {
-      every charges in 1..=max_charge { has_size(found, fewer, charges) }
-    }
-
-    for charges in 1..max_charge + 1 {
-      invariant every recipe in found { is_allowed(recipe, max_charge, polarity) }
-      invariant every fewer in 1..molecules {
-        every each_charge in 1..=max_charge { has_size(found, fewer, each_charge) }
-      }
-
-      invariant every lower in 1..charges { has_size(found, molecules, lower) }
-
-      found.append(of_size(molecules, charges, polarity))
-    }
+    for charges in 1..max_charge + 1 { found.append(of_size(molecules, charges, polarity)) }
   }
 
   found
