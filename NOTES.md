@@ -2,8 +2,8 @@
 
 ## Open questions about the spec
 - Are the masses right? Each is that of the element's most abundant isotope, and they were typed in
-  with no reference at hand. They agree with a table of mass excesses in src/elements.tests, but that
-  was typed from memory too. Someone should compare src/elements.stet with NIST's table. The
+  with no reference at hand. They agree with a table of mass excesses in src/elements.tests, but
+  that was typed from memory too. Someone should compare src/elements.stet with NIST's table. The
   built-in catalog's formulas, and the masses that check them, are also from memory.
 - Which elements does the table need? It has 66 and deuterium, and lacks most lanthanides, Hf, Ta,
   Re, Os, Ir, Th and the unstable ones.
@@ -12,6 +12,8 @@
 - Should a compound with a charge of its own, such as choline, be allowed? Today it's refused.
 - Is `#N/A,195.0877`, under the header `name,mz`, a peak or a comment? Today the file is refused,
   since a guess could lose a peak.
+- Can more than 99 compounds have the same name? Today all are offered, but only the first 99 can be
+  picked, since a longer number is searched for.
 
 ## Rules that must always hold
 1. A formula is accepted only if every element is in the table and every count is a positive
@@ -39,6 +41,7 @@
 - A file with a bad row is refused whole, and the peaks that were loaded before stay loaded.
 - A peak list's lines may end in LF, CR LF or a bare CR. A catalog with a bare CR is refused.
 - A file whose rows are split by any other line break, such as a form feed or U+2028, is refused.
+- A quoted cell in a catalog may span lines, which are then one row. In a peak list it may not.
 - Numbers in a peak list use a decimal point. `195,5` is an m/z of 195 with an intensity of 5.
 - `:load` takes the rest of its line as the path, with no quotes and no `~`.
 - Nothing is saved, so the history lasts for one session.
