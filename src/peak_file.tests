@@ -57,6 +57,11 @@ test "a header says which columns to read" {
   expect parse(text).peaks == two_peaks
 }
 
+test "a header that starts with # doesn't let another column pass for the m/z" {
+  text = each("#\tm/z\n1\t195.0877\n", "# rt,mz\n3.2,195.0877\n", "#intensity mz\n1000 195.0877\n")
+  expect parse(text) fails BadLine { line: 2, .. }
+}
+
 test "the intensity is optional" {
   expect parse(each("195.0877", "mz,intensity\n195.0877,", "rt,mz\n3.2,195.0877")).peaks
     == [Peak { mz: 195.0877, intensity: none }]
