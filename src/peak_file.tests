@@ -126,6 +126,27 @@ test "every row that's written is read" (rows: List<(u32, u16, Ending)>) {
   expect parse(text).peaks == written.sorted_by(peak => peak.mz)
 }
 
+test "the m/z is read from the column that the file calls so, or the file is refused" {
+  (names, cells) = each(
+    (["mz", "intensity"], ["195.0877", "40"]),
+    (["intensity", "mz"], ["40", "195.0877"]),
+    (["rt", "\"M/Z\""], ["3.2", "195.0877"]),
+    (["#", "m/z"], ["1", "195.0877"]),
+  )
+  (mark, between_names) = (each("", "#", "# ", " ## "), each(" ", "\t", ","))
+  between_cells = each(" ", "\t", ",")
+  header = mark + names.join(between_names)
+
+  is_plain = not header.has('#') and between_names == between_cells
+  is_in_usual_order = mark != "" and names[0] == "mz"
+  found = parse("# run 7\n{header}\n# sorted by m/z\n{cells.join(between_cells)}") catch _ {
+    expect not is_plain and not is_in_usual_order
+    return
+  }
+
+  expect found.peaks.map(peak => peak.mz) == [195.0877]
+}
+
 test "any text is read or refused without a panic" (text: Text) {
   _ = parse(text) catch _ { return }
 }
