@@ -11,6 +11,7 @@ pub type Problem =
   | bad_csv(csv.ErrorKind)
   | unusual_line_break
   | comment_or_peak
+  | header_in_comment
   | needs_header
   | several_mz_columns
   | wrong_width(Int)  // It holds the number of columns in the first row.
@@ -23,6 +24,7 @@ pub BadLine is Shown {
       :bad_csv(kind) => "{kind.message()}"
       :unusual_line_break => "lines have to end in LF, CR LF or CR"
       :comment_or_peak => "this may be a peak or a comment: remove the #, or put a space after it"
+      :header_in_comment => "a comment above calls the second column m/z: remove the # from it"
       :needs_header => "more than two columns need a header that calls one of them mz or m/z"
       :several_mz_columns => "more than one column is called mz or m/z"
       :wrong_width(width) => "expected {width.with_noun("column", "columns")}, as in the first row"
@@ -106,6 +108,15 @@ fn Layout.may_be_peak(self, comment: Str) -> Bool {
   true
 }
 
+// True if the comment would be a header for these rows, but puts the m/z in another column. Its #
+// may be a mark, as in "# rt,mz", or the name of a column of row numbers, as in "#,m/z".
+fn Layout.is_contradicted_by(self, comment: Str) -> Bool {
+  [comment, comment.trim_start().trim_chars("#")].any(header => {
+    named = Layout.of(header) catch _ { return false }
+    named.has_header and named.width == @width and named.mz_column != @mz_column
+  })
+}
+
 const byte_order_mark = "\u{feff}"
 
 const line_ends = ascii_set("\r\n")
@@ -161,7 +172,14 @@ fn read_peaks(body: Str) -> List<Peak> {
         found.push(known.read_peak(line))
       } else {
         first = Layout.of(line)
-        if not first.has_header { found.push(first.read_peak(line)) }
+        if not first.has_header {
+          if lines[..at].any(above => first.is_contradicted_by(above)) {
+            fail Problem.header_in_comment
+          }
+
+          found.push(first.read_peak(line))
+        }
+
         layout = first
       }
     } catch problem {

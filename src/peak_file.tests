@@ -59,7 +59,7 @@ test "a header says which columns to read" {
 
 test "a header that starts with # doesn't let another column pass for the m/z" {
   text = each("#\tm/z\n1\t195.0877\n", "# rt,mz\n3.2,195.0877\n", "#intensity mz\n1000 195.0877\n")
-  expect parse(text) fails BadLine { line: 2, .. }
+  expect parse(text) fails BadLine { line: 2, problem: :header_in_comment }
 }
 
 test "the intensity is optional" {
@@ -97,6 +97,7 @@ test refusal {
   "1\u{c}2"     => "line 1: lines have to end in LF, CR LF or CR"
   "id,mz\n#1,2" => "line 2: this may be a peak or a comment: remove the #, or put a space after it"
   "1 2 3"       => "line 1: more than two columns need a header that calls one of them mz or m/z"
+  "#,mz\n1,2"   => "line 2: a comment above calls the second column m/z: remove the # from it"
   "mz,m/z"      => "line 1: more than one column is called mz or m/z"
   "1\n2 3"      => "line 2: expected 1 column, as in the first row"
   "1 high"      => "line 1: \"high\" isn't an intensity"
