@@ -39,6 +39,11 @@ test "a peak whose label starts with # isn't skipped as a comment" {
   expect parse("id,mz\n{row}") fails BadLine { line: 2, problem: :comment_or_peak }
 }
 
+test "a peak whose label starts with # isn't skipped for a fault in another cell" {
+  row = each("#N/A,195.0877,#N/A", "#1,195.0877", "#1,195.0877,5\"")
+  expect parse("id,mz,intensity\n{row}") fails BadLine { line: 2, problem: :comment_or_peak }
+}
+
 test "a row can still be commented out" {
   text = each(
     "id,mz\n# 1,138.0662\n#a note\n2,195.0877",
