@@ -153,6 +153,17 @@ test "the m/z is read from the column that the file calls so, or the file is ref
   expect found.peaks.map(peak => peak.mz) == [195.0877]
 }
 
+test "a row that has an m/z is read or refused, whatever its other cells hold" {
+  label = each("a", "#", "#1", "#N/A", " #N/A", "\"#1\"")
+  rest = each<List<Text>>([], [""], ["40"], ["#N/A"], ["4\"0"], ["\"40"], ["40", "more"])
+  separator = each(" ", "\t", ",")
+  row = ([Text(label), "195.0877"] + rest).join(separator)
+  if row.starts_with("# ") { return }  // That's always a comment.
+
+  found = parse("id{separator}mz{separator}intensity\n{row}") catch _ { return }
+  expect found.peaks.map(peak => peak.mz) == [195.0877]
+}
+
 test "any text is read or refused without a panic" (text: Text) {
   _ = parse(text) catch _ { return }
 }
