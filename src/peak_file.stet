@@ -102,10 +102,14 @@ fn Layout.read_peak(self, line: Str) -> Peak {
 fn is_comment(line: Str) -> Bool { line.trim_start().starts_with("#") }
 
 // Where the m/z isn't the first column, a peak's row may start with a label such as #1 or #N/A.
+// Only the m/z is looked at, since a fault in another cell doesn't make the row a comment.
 fn Layout.may_be_peak(self, comment: Str) -> Bool {
   if comment.trim_start().starts_with("# ") { return false }
-  _ = @read_peak(comment) catch _ { return false }
-  true
+  cells = split_cells(comment, @separator) catch _ {
+    split_cells(comment.replace("\"", ""), @separator)
+  }
+
+  cells.get(@mz_column) is some(cell) and parse_mz(cell) is not none
 }
 
 // True if the comment would be a header for these rows, but puts the m/z in another column. Its #

@@ -46,7 +46,7 @@ test "a peak whose label starts with # isn't skipped for a fault in another cell
 
 test "a row can still be commented out" {
   text = each(
-    "id,mz\n# 1,138.0662\n#a note\n2,195.0877",
+    "id,mz\n# 1,138.0662\n#a note\n#a \"note\", too\n2,195.0877",
     "mz,id\n#138.0662,1\n195.0877,2",
     "195.0877\n#138.0662",
   )
