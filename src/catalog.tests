@@ -70,6 +70,12 @@ test "rows that are split by another kind of line break are refused" {
     == ["line 2: {csv.ErrorKind.wrong_cell_count.message()}"]
 }
 
+test "two stray quotes don't hide the rows between them" {
+  text =
+    each("name,formula,vendor\nA,H2O,\"\nB,CO2,\"\n", "name,formula\n\"A,H2O\nB,CO2\nC\",CH4\n")
+  expect parse(text) fails BadCatalog { rows: [BadRow { line: 2, .. }] }
+}
+
 test "part of a name finds it, in any case" {
   matches = built_in().search(each("caff", "CAFF", " cAff "), 10)
   expect names(matches.best) == ["Caffeine", "Caffeine-d9", "Caffeic acid"]
