@@ -98,6 +98,29 @@ test "names needn't be ASCII" {
   expect names(catalog.search(each("Δ9", "δ9"), 10).best) == ["Δ9-THC"]
 }
 
+test "stray quotes never lose a compound, or give it another's formula" {
+  var rows: List<List<Text>> = [
+    ["id", "name", "formula", "note"],
+    ["1", "Water", "H2O", "wet"],
+    ["2", "Argon", "Ar", ""],
+    ["", "Methane", " CH4", ""],
+  ]
+  edit opened = rows[each(0..4)][each(0..4)]
+  opened = "\"{opened}"
+  rows[each(0..4)][each(0..4)].add("\"")
+
+  separator = each(",", "\t")
+  text = rows.map(row => row.join(separator)).join(each("\n", "\r\n"))
+  catalog = parse(text) catch _ { return }
+  expect catalog.names == ["Water", "Argon", "Methane"]
+  expect catalog.formulas.map(found => found.write()) == ["H2O", "Ar", "CH4"]
+}
+
+test "a note may have several lines" {
+  note = each("wet,\ncold, and clear", "stored under\r\nN2", "H2O, or D2O, CO2")
+  expect parse("name,formula,note\nWater,H2O,\"{note}\"\nArgon,Ar,").names == ["Water", "Argon"]
+}
+
 test "any rows are read or refused without a panic" (rows: Text) {
   _ = problems("name,formula\n{rows}")
 }
