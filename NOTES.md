@@ -41,7 +41,9 @@
 - A file with a bad row is refused whole, and the peaks that were loaded before stay loaded.
 - A peak list's lines may end in LF, CR LF or a bare CR. A catalog with a bare CR is refused.
 - A file whose rows are split by any other line break, such as a form feed or U+2028, is refused.
-- A quoted cell in a catalog may span lines, which are then one row. In a peak list it may not.
+- A quoted cell in a catalog may span lines, which are then one row. It's refused if it looks like
+  rows between stray quotes, by having a whole row's separators and a formula among its parts.
+- A quoted cell in a peak list may not span lines.
 - Numbers in a peak list use a decimal point. `195,5` is an m/z of 195 with an intensity of 5.
 - `:load` takes the rest of its line as the path, with no quotes and no `~`.
 - Nothing is saved, so the history lasts for one session.

@@ -17,6 +17,7 @@ pub type Catalog { names: List<Text> = [], formulas: List<Formula> = [] }
 pub type Problem =
   | bad_csv(csv.ErrorKind)
   | unusual_line_break
+  | rows_in_quotes
   | missing_columns
   | blank_name
   | bad_formula(FormulaError)
@@ -29,6 +30,7 @@ pub BadRow is Shown {
     reason = match @problem {
       :bad_csv(kind) => "{kind.message()}"
       :unusual_line_break => "lines have to end in LF or CR LF"
+      :rows_in_quotes => "a quote takes in the next rows: remove it, or keep the cell on one line"
       :missing_columns => "expected a header with the columns name and formula"
       :blank_name => "the name is blank"
       :bad_formula(error) => "{error}"
@@ -56,6 +58,21 @@ fn Catalog.add(edit self, name: Str, formula_text: Str) {
   @formulas.push(parsed)
 }
 
+fn is_formula(text: Str) -> Bool {
+  _ = formula.parse(text.trim()) catch _ { return false }
+  true
+}
+
+// Two stray quotes, such as ditto marks, make one cell of all that's between them. Unlike a note of
+// several lines, that cell has a whole row's separators, and a formula between two of them.
+fn has_rows_in_quotes(cells: [Text], separator: csv.Separator) -> Bool {
+  cells.any(cell => {
+    cell.has('\n')
+      and cell.split(separator).count() >= cells.size
+      and cell.lines().any(line => line.split(separator).any(piece => is_formula(piece)))
+  })
+}
+
 spec fn rows_of(text: Str) -> List<List<List<u8>>> {
   csv.table_of(text.trim_prefix("\u{feff}").bytes, csv.guess_separator(text))
 }
@@ -67,11 +84,16 @@ pub fn parse(text: Str) -> Catalog {
 
   var catalog = Catalog {}, bad_rows = List<BadRow>()
   {
-    var reader = csv.named_reader(text, csv.guess_separator(text))
+    separator = csv.guess_separator(text)
+    var reader = csv.named_reader(text, separator)
 
     // Rows that run into the header would pass for more columns. Any others have too many cells.
     if may_be_several_lines(reader.names.join(",")) {
       fail BadCatalog { rows: [BadRow { line: reader.line, problem: :unusual_line_break }] }
+    }
+
+    if has_rows_in_quotes(reader.names, separator) {
+      fail BadCatalog { rows: [BadRow { line: reader.line, problem: :rows_in_quotes }] }
     }
 
     reader.rename_columns(name => name.trim().lower_ascii())
@@ -81,16 +103,16 @@ pub fn parse(text: Str) -> Catalog {
     ) else fail BadCatalog { rows: [BadRow { line: reader.line, problem: :missing_columns }] }
 
     while reader.next() {
-      invariant reader.separator_byte() == csv.guess_separator(text) and not reader.is_exact()
+      invariant reader.separator_byte() == separator and not reader.is_exact()
       invariant if bad_rows.is_empty() {
         1 + catalog.size() + csv.table_of(reader.remaining(), reader.separator_byte()).size
           == rows_of(text).size
       }
 
-      catalog.add(
-        unicode.trim(reader.row[name_column]),
-        reader.row[formula_column].trim(),
-      ) catch problem {
+      {
+        if has_rows_in_quotes(reader.row, separator) { fail Problem.rows_in_quotes }
+        catalog.add(unicode.trim(reader.row[name_column]), reader.row[formula_column].trim())
+      } catch problem {
         bad_rows.push(BadRow { line: reader.line, problem })
       }
     }

@@ -73,7 +73,8 @@ test "rows that are split by another kind of line break are refused" {
 test "two stray quotes don't hide the rows between them" {
   text =
     each("name,formula,vendor\nA,H2O,\"\nB,CO2,\"\n", "name,formula\n\"A,H2O\nB,CO2\nC\",CH4\n")
-  expect parse(text) fails BadCatalog { rows: [BadRow { line: 2, .. }] }
+  expect problems(text)
+    == ["line 2: a quote takes in the next rows: remove it, or keep the cell on one line"]
 }
 
 test "part of a name finds it, in any case" {
