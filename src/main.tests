@@ -80,6 +80,14 @@ test "a whole name is picked at once, unless two compounds have it" with scenari
   })
 }
 
+test "a name that only has the typed letters in order is offered, and not picked" with scenarios {
+  with_tool(() => {
+    offer = "1  Cysteine  C3H7NO2S\nType a number to pick one.\n"
+    expect output("", "cystine\n") == offer
+    expect output("", "cystine\n1\n") == offer + output("", "cysteine\n")
+  })
+}
+
 test "a name can't send escape codes to the terminal" with scenarios {
   with_tool(() => {
     expect not output("--catalog small.csv", "odd\n").contains("\u{1b}")
