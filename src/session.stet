@@ -1,5 +1,6 @@
 // The shell's state, and the text that answers each command. It uses no ports.
 import printf
+import unicode
 import ./catalog { Catalog, Compound }
 import ./composition { Composition }
 import ./ions
@@ -58,6 +59,11 @@ pub fn Session.search(edit self, typed: Str) -> Text {
     @picked is not none and @has_hits_shown(result)
   } else {
     @picked == old @picked
+  }
+
+  // I never get a compound that I didn't choose, unless what I typed is part of its name.
+  claim if @picked != old @picked {
+    @picked is some(compound) and unicode.name_key(compound.name).contains(unicode.name_key(typed))
   }
 
   @choices = []
