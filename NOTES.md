@@ -34,8 +34,9 @@
 - A loss may use an adduct's atoms. An ion with no atoms at all isn't listed.
 - An ammonium adduct never loses ammonia, since that's the same ion as a protonated one.
 - Every pair of an ion and a peak that match is a hit, so one peak may have several explanations.
-- A search ignores case. A whole name or an only match is picked at once. Otherwise the best ten are
-  offered, or all that have that whole name.
+- A search ignores case. A whole name is picked at once, and so is an only match that contains what
+  was typed, with no letters skipped. Otherwise the best ten are offered, or all that have that
+  whole name.
 - One or two digits pick from the latest search's list. A longer number is searched for.
 - A new setting or peak list shows the picked compound's affected tables again.
 - A file with a bad row is refused whole, and the peaks that were loaded before stay loaded.

@@ -52,7 +52,8 @@ pub fn Session.new(take catalog: Catalog, settings: Settings) -> Session {
 
 pub fn Session.catalog_size(self) -> Size { @catalog.size() }
 
-// A whole name or an only match is picked at once. Otherwise the best matches are offered.
+// A whole name is picked at once, and so is an only match that contains what was typed. Otherwise
+// the best matches are offered, since a match with a letter skipped may be another compound.
 pub fn Session.search(edit self, typed: Str) -> Text {
   claim identical(self, Session { ..old self, choices: @choices, picked: @picked })
   claim if succeeds and @choices.is_empty() {
@@ -76,7 +77,7 @@ pub fn Session.search(edit self, typed: Str) -> Text {
 
   match matches.best {
     [] => fail Refusal.no_match(typed)
-    [only] => @pick(only)
+    [only] if unicode.name_key(only.name).contains(unicode.name_key(typed)) => @pick(only)
     else => {
       @choices = matches.best
       report.choices(matches)
