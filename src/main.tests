@@ -114,6 +114,19 @@ test "a number only picks from the latest search" with scenarios {
   })
 }
 
+// Returns a catalog in which the nth compound called Unknown has n carbons.
+fn unknowns(count: Size) -> Text {
+  "name,formula\nCPD-1005,H2O\n" + List.filled_by(count, at => "Unknown,C{at + 1}H4\n").join("")
+}
+
+test "the hundredth choice can be picked" with scenarios {
+  with_tool(() => {
+    scenarios.write_file("many.csv", unknowns(100))
+    expect output("--catalog many.csv --charge 1", "unknown\n100\n").lines()[101]
+      == "Unknown: C100H4, 1204.03130 Da"
+  })
+}
+
 test "blank lines are skipped, and nothing is read after :quit" with scenarios {
   with_tool(() => { expect output("", "\n  \n:quit\nzzz\n") == "" })
 }
