@@ -127,6 +127,27 @@ test "the hundredth choice can be picked" with scenarios {
   })
 }
 
+fn shell_with(catalog_text: Str) -> Session {
+  Session(catalog.parse(catalog_text), Settings {
+    max_charge: 1,
+    polarity: :positive,
+    tolerance: 5,
+  })
+}
+
+fn reply_to(edit shell: Session, line: Str) -> Text {
+  answer(edit shell, line) else panic("it shouldn't quit")
+}
+
+test "each number that's offered picks the compound beside it" {
+  var shell = shell_with(unknowns(each(2, 10, 11, 99, 1001)))
+  offered = reply_to(edit shell, each("unkn", "unknown"))
+  for row in offered.lines().filter(line => not line.starts_with("Type")) {
+    [number, name, formula] = row.words().list() else panic("a row has three cells")
+    expect reply_to(edit shell, number).cut(',').0 == "{name}: {formula}"
+  }
+}
+
 test "blank lines are skipped, and nothing is read after :quit" with scenarios {
   with_tool(() => { expect output("", "\n  \n:quit\nzzz\n") == "" })
 }
