@@ -12,8 +12,6 @@
 - Should a compound with a charge of its own, such as choline, be allowed? Today it's refused.
 - Is `#N/A,195.0877`, under the header `name,mz`, a peak or a comment? Today the file is refused,
   since a guess could lose a peak.
-- Can more than 99 compounds have the same name? Today all are offered, but only the first 99 can be
-  picked, since a longer number is searched for.
 
 ## Rules that must always hold
 1. A formula is accepted only if every element is in the table and every count is a positive
@@ -37,7 +35,8 @@
 - A search ignores case. A whole name is picked at once, and so is an only match that contains what
   was typed, with no letters skipped. Otherwise the best ten are offered, or all that have that
   whole name.
-- One or two digits pick from the latest search's list. A longer number is searched for.
+- A number in the latest search's list picks from it. Any other is refused if it has one or two
+  digits, and searched for if it's longer.
 - A new setting or peak list shows the picked compound's affected tables again.
 - A file with a bad row is refused whole, and the peaks that were loaded before stay loaded.
 - A peak list's lines may end in LF, CR LF or a bare CR. A catalog with a bare CR is refused.

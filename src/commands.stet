@@ -17,8 +17,7 @@ pub table Verb | operand: Str        | summary: Str {
 
 pub type Command =
   | nothing
-  | search(Text)
-  | choose(Int)
+  | select(Text)  // It holds part of a name, or the number of a choice.
   | load(Text)
   | unload
   | set_tolerance(Tolerance)
@@ -42,17 +41,10 @@ pub CommandError is Shown {
 
 fn Verb.usage(self) -> Text { ":{@name} {@operand}".trim_end() }
 
-// A longer number is searched for, since it may be part of a name such as CPD-4217.
-const max_choice_digits = 2
-
 pub fn parse(line: Str) -> Command {
   typed = unicode.trim(line)
   if typed.is_empty() { return :nothing }
-  if typed.size <= max_choice_digits and typed.parse_digits(10) is some(number) {
-    return :choose(number)
-  }
-
-  command = typed.strip_prefix(":") else return :search(typed)
+  command = typed.strip_prefix(":") else return :select(typed)
 
   (word, rest) = command.cut(' ')
   verb = Verb.from_name(word) else fail CommandError.unknown(word)

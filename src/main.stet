@@ -82,8 +82,7 @@ fn start(options: Options) -> Session {
 fn answer(edit shell: Session, line: Str) -> Text? {
   match commands.parse(line) {
     :nothing => ""
-    :search(typed) => shell.search(typed)
-    :choose(number) => shell.choose(number)
+    :select(typed) => shell.select(typed)
     :load(name) => load_peaks(edit shell, typed_path(name))
     :unload => shell.unload()
     :set_tolerance(tolerance) => shell.set_tolerance(tolerance)

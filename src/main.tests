@@ -127,6 +127,14 @@ test "the hundredth choice can be picked" with scenarios {
   })
 }
 
+test "a longer number that isn't on offer is part of a name" with scenarios {
+  with_tool(() => {
+    scenarios.write_file("many.csv", unknowns(10))
+    expect output("--catalog many.csv", "unknown\n{each("100", "005")}\n").lines()[11]
+      == "CPD-1005: H2O, 18.01056 Da"
+  })
+}
+
 fn shell_with(catalog_text: Str) -> Session {
   Session(catalog.parse(catalog_text), Settings {
     max_charge: 1,

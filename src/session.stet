@@ -10,6 +10,10 @@ import ./report
 
 const max_choices = 10
 
+// A number this short that isn't on offer is likely a slip. A longer one may be part of a name such
+// as CPD-4217.
+const max_choice_digits = 2
+
 pub data Settings { max_charge: ChargeLimit, polarity: Polarity, tolerance: Tolerance }
 
 type LoadedPeaks { name: Text, observed: PeakList }
@@ -52,9 +56,16 @@ pub fn Session.new(take catalog: Catalog, settings: Settings) -> Session {
 
 pub fn Session.catalog_size(self) -> Size { @catalog.size() }
 
+// Takes a number as a choice from the latest list, and anything else as part of a name.
+pub fn Session.select(edit self, typed: Str) -> Text {
+  number = typed.parse_digits(10) else return @search(typed)
+  is_offered = typed == "{number}" and 1 <= number <= @choices.size
+  if is_offered or typed.size <= max_choice_digits { @choose(number) } else { @search(typed) }
+}
+
 // A whole name is picked at once, and so is an only match that contains what was typed. Otherwise
 // the best matches are offered, since a match with a letter skipped may be another compound.
-pub fn Session.search(edit self, typed: Str) -> Text {
+fn Session.search(edit self, typed: Str) -> Text {
   claim identical(self, Session { ..old self, choices: @choices, picked: @picked })
   claim if succeeds and @choices.is_empty() {
     @picked is not none and @has_hits_shown(result)
@@ -89,7 +100,7 @@ pub fn Session.search(edit self, typed: Str) -> Text {
 // that prefix could rule out the compound that's wanted.
 pub fn Session.completions(self, typed: Str) -> List<Text> { @catalog.matching_names(typed) }
 
-pub fn Session.choose(edit self, number: Int) -> Text {
+fn Session.choose(edit self, number: Int) -> Text {
   claim succeeds == (1 <= number <= @choices.size)
   claim if succeeds {
     identical(self, Session { ..old self, picked: @choices[number - 1] })
