@@ -156,6 +156,23 @@ test "each number that's offered picks the compound beside it" {
   }
 }
 
+test "a compound that's called by a short number can be picked" with scenarios {
+  with_tool(() => {
+    scenarios.write_file("series.csv", "name,formula\n7,H2O\n17,CO2\n")
+    expect output("--catalog series.csv", "7\n").starts_with("7: H2O, ")
+  })
+}
+
+test "a name with a line break, which Tab would enter as two commands, is refused" with scenarios {
+  with_tool(() => {
+    scenarios.write_file("wrapped.csv", "name,formula\n\"Glucose\n6-phosphate\",C6H13O9P\n")
+    expect run_command("--catalog wrapped.csv") == CommandResult {
+      exit_code: 2,
+      stderr: "adducts: wrapped.csv: line 2: the name has a line break\n",
+    }
+  })
+}
+
 test "blank lines are skipped, and nothing is read after :quit" with scenarios {
   with_tool(() => { expect output("", "\n  \n:quit\nzzz\n") == "" })
 }
