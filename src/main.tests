@@ -173,6 +173,40 @@ test "a name with a line break, which Tab would enter as two commands, is refuse
   })
 }
 
+table NamePiece | text: Str {
+  zero          | "0"
+  seven         | "7"
+  letter        | "a"
+  capital       | "A"
+  greek         | "Σ"
+  space         | " "
+  colon         | ":"
+  comma         | ","
+  tab           | "\t"
+  lf            | "\n"
+  cr            | "\r"
+}
+
+type Name = List<NamePiece> where 1 <= it.size <= 3
+type Names = List<Name> where 1 <= it.size <= 3
+
+test "each name that Tab offers picks or offers its compound" (names: Names) {
+  var text = "name,formula\n"
+  for at, name in names {
+    text.add("\"{name.map(piece => piece.text).join("")}\",C{at + 2}H4\n")
+  }
+
+  _ = catalog.parse(text) catch _ { return }
+  for at, name in complete(shell_with(text), "").candidates {
+    if name.starts_with(":") { continue }  // That's a command.
+
+    // The editor runs each line of what's entered.
+    var shell = shell_with(text)
+    reply = reply_to(edit shell, name.lines()[0])
+    expect reply.contains(": C{at + 2}H4, ") or reply.contains("  C{at + 2}H4\n")
+  }
+}
+
 test "blank lines are skipped, and nothing is read after :quit" with scenarios {
   with_tool(() => { expect output("", "\n  \n:quit\nzzz\n") == "" })
 }
