@@ -35,8 +35,9 @@
 - A search ignores case. A whole name is picked at once, and so is an only match that contains what
   was typed, with no letters skipped. Otherwise the best ten are offered, or all that have that
   whole name.
-- A number in the latest search's list picks from it. Any other is refused if it has one or two
-  digits, and searched for if it's longer.
+- A number in the latest search's list picks from it. Any other is searched for if it's a whole name
+  or has more than two digits, and is otherwise refused.
+- A name can't have a line break. One that starts with a colon is found by the rest of it.
 - A new setting or peak list shows the picked compound's affected tables again.
 - A file with a bad row is refused whole, and the peaks that were loaded before stay loaded.
 - A peak list's lines may end in LF, CR LF or a bare CR. A catalog with a bare CR is refused.

@@ -20,6 +20,7 @@ pub type Problem =
   | rows_in_quotes
   | missing_columns
   | blank_name
+  | line_break_in_name  // At the prompt, it would be two commands.
   | bad_formula(FormulaError)
   | too_many_atoms
 
@@ -33,6 +34,7 @@ pub BadRow is Shown {
       :rows_in_quotes => "a quote takes in the next rows: remove it, or keep the cell on one line"
       :missing_columns => "expected a header with the columns name and formula"
       :blank_name => "the name is blank"
+      :line_break_in_name => "the name has a line break"
       :bad_formula(error) => "{error}"
       :too_many_atoms => "the formula has more than {max_atoms.with_commas()} atoms"
     }
@@ -51,6 +53,7 @@ fn Catalog.add(edit self, name: Str, formula_text: Str) {
   }
 
   if name.is_empty() { fail Problem.blank_name }
+  if name.has('\n') or name.has('\r') { fail Problem.line_break_in_name }
   parsed = formula.parse(formula_text) catch e { fail Problem.bad_formula(e) }
   if parsed.terms.sum(term => i128(term.count)) > max_atoms { fail Problem.too_many_atoms }
 

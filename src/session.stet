@@ -10,8 +10,8 @@ import ./report
 
 const max_choices = 10
 
-// A number this short that isn't on offer is likely a slip. A longer one may be part of a name such
-// as CPD-4217.
+// A number this short is taken for a choice, unless it's a whole name. A longer one may be part of
+// a name such as CPD-4217.
 const max_choice_digits = 2
 
 pub data Settings { max_charge: ChargeLimit, polarity: Polarity, tolerance: Tolerance }
@@ -60,7 +60,8 @@ pub fn Session.catalog_size(self) -> Size { @catalog.size() }
 pub fn Session.select(edit self, typed: Str) -> Text {
   number = typed.parse_digits(10) else return @search(typed)
   is_offered = typed == "{number}" and 1 <= number <= @choices.size
-  if is_offered or typed.size <= max_choice_digits { @choose(number) } else { @search(typed) }
+  may_be_name = typed.size > max_choice_digits or not @catalog.named(typed).is_empty()
+  if may_be_name and not is_offered { @search(typed) } else { @choose(number) }
 }
 
 // A whole name is picked at once, and so is an only match that contains what was typed. Otherwise
