@@ -11,6 +11,13 @@ printf ':load run.txt\ncaff\n1\n' | "$PROGRAM" > out
 expect_line '^\[M+H\]+ *C8H11N4O2 *195.08765$'
 expect_line '^\[M+Na\]+ *C8H10N4NaO2 *217.06960 *217.07000 *+1.86 *900$'
 
+# Lost output exits with 3, even if it's only the line about the peak list.
+for line in '' zzz caffeine; do
+  status=0
+  echo "$line" | "$PROGRAM" --peaks run.txt > /dev/full 2> out || status=$?
+  [ "$status" = 3 ] || { echo "a full disk gave $status for '$line': $(cat out)"; exit 1; }
+done
+
 # The heaviest compound that's allowed, at the highest charge and the widest tolerance.
 printf 'name,formula\nHeavy,U10000000\n' > heavy.csv
 echo 9000000000 > heavy.txt
