@@ -68,14 +68,12 @@ fn load_peaks(edit shell: Session, path: Path) -> Text {
 // Whoever types at the prompt is the person running the shell, so they may name any of their files.
 fn typed_path(name: Str) -> Path { system.any_path(name) }
 
-fn start(options: Options) -> Session {
+// Returns the session, and what to say about its peak list.
+fn start(options: Options) -> (Session, Text) {
   settings = Settings { max_charge: options.charge, polarity: options.mode, tolerance: options.ppm }
   var shell = Session(read_catalog(options.catalog), settings)
-  if options.peaks is some(file) {
-    Console.print(load_peaks(edit shell, file.path()).trim_end())
-  }
-
-  shell
+  news = if options.peaks is some(file) { load_peaks(edit shell, file.path()) } else { "" }
+  (shell, news)
 }
 
 // Returns the text to print, or none if the line asks to quit.
@@ -154,11 +152,12 @@ fn run_editor(edit shell: Session) {
   }
 }
 
-fn run(edit shell: Session) -> u8 {
+fn run(take shell: Session, news: Str) -> u8 {
+  io.write_stdout(news)
   if not Terminal.is_terminal(:input) { return run_script(edit shell) }
 
-  Console.print(
-    "{shell.catalog_size().with_noun("compound", "compounds")}. Type part of a name, or :help."
+  io.write_stdout(
+    "{shell.catalog_size().with_noun("compound", "compounds")}. Type part of a name, or :help.\n"
   )
   run_editor(edit shell) catch terminal.NoTerminal(_) { return run_script(edit shell) }
   0
@@ -166,12 +165,12 @@ fn run(edit shell: Session) -> u8 {
 
 fn main() -> u8 {
   options = cli.read<Options>(program_name) catch e { return cli.report(e) }
-  var shell = start(options) catch e {
+  (shell, news) = start(options) catch e {
     e.print()
     return 2
   }
 
-  run(edit shell) catch e {
+  run(shell, news) catch e {
     // The reader has all that it wants, as after `| head`. Shells use 141 for that.
     if e is io.Error(error) and error.reason is :closed { return 141 }
     mistake("{e}").print()
