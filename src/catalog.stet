@@ -43,7 +43,8 @@ pub BadRow is Shown {
   }
 }
 
-// It lists every bad row, so that a large catalog can be mended in one pass.
+// It lists every bad row, so that a large catalog can be mended in one pass. A row that isn't valid
+// CSV ends the list.
 pub data BadCatalog { rows: List<BadRow> }
 
 fn Catalog.add(edit self, name: Str, formula_text: Str) {

@@ -31,7 +31,7 @@ const neutral_losses: List<Group> = [:water, :ammonia, :carbon_dioxide]
 // Monomers, dimers and trimers.
 const max_molecules = 3
 
-// The number of recipes grows as the square of this, and is about 350,000 at 100.
+// The number of recipes grows as the square of this, and is about 170,000 at 100.
 pub type ChargeLimit = Int where 1 <= it <= 100, "must be from 1 to 100"
 
 // A negative count is a loss.
