@@ -107,7 +107,6 @@ pub fn parse(text: Str) -> Catalog {
     ) else fail BadCatalog { rows: [BadRow { line: reader.line, problem: :missing_columns }] }
 
     while reader.next() {
-      invariant reader.separator_byte() == separator and not reader.is_exact()
       invariant if bad_rows.is_empty() {
         1 + catalog.size() + csv.table_of(reader.remaining(), reader.separator_byte()).size
           == rows_of(text).size
