@@ -363,6 +363,37 @@ test "a peak list with bare CRs and no intensities gives all of its hits" with s
   })
 }
 
+test "a column with decimal commas isn't loaded as whole numbers" with scenarios {
+  with_tool(() => {
+    scenarios.write_file("run.txt", "195,0877\n217,0700\n")
+    expect run_command("--peaks run.txt", input: "caffeine\n") == CommandResult {
+      exit_code: 2,
+      stderr: "adducts: run.txt: line 1: the comma may be a decimal comma: "
+        + "use a decimal point, or add the header mz,intensity\n",
+    }
+  })
+}
+
+test "whole numbers load if a comma can't be a decimal comma" with scenarios {
+  with_tool(() => {
+    scenarios.write_file("a.csv", "mz,intensity\n195,877\n")
+    scenarios.write_file("b.txt", "195 877\n")
+    scenarios.write_file("c.csv", "200,50\n195.0877,900\n")
+    scenarios.write_file("d.csv", "# pasted\n1,950877E+02\n")
+    finished =
+      run_command("", input: ":load a.csv\n:load b.txt\n:load c.csv\n:load d.csv\n:unload\n")
+    expect finished.stdout == """
+      Loaded 1 peak from a.csv.
+      Loaded 1 peak from b.txt.
+      Loaded 2 peaks from c.csv.
+      Unloaded c.csv.
+
+      """
+    expect finished.exit_code == 1
+    expect finished.stderr.starts_with("adducts: d.csv: line 2: the comma may be a decimal comma")
+  })
+}
+
 fn screen(shell: HostProcess) -> Text {
   var pane = tui.Pane.new(80, 24, 0)
   _ = pane.push(shell.terminal_output().bytes)
