@@ -132,6 +132,44 @@ test "every row that's written is read" (rows: List<(u32, u16, Ending)>) {
   expect parse(text).peaks == written.sorted_by(peak => peak.mz)
 }
 
+type Position = Int where 1 <= it <= 50_000_000  // It's in units of 0.0001.
+
+test "an m/z with a decimal comma is never loaded as another number" (positions: List<Position>) {
+  is_scientific = each(false, true)
+  cells = positions.map(position => {
+    if is_scientific {
+      "0,{position.zero_pad(8)}E+04"
+    } else {
+      "{position / 10_000},{(position % 10_000).zero_pad(4)}"
+    }
+  })
+
+  above = each("", "# run 1.5\n", "mz\n", "# mz,intensity\n")
+  intensity = each("", ",40", ",0.5", "\t40", " 40", ";40")
+  found = parse(above + cells.map(cell => "{cell}{intensity}\n").join("")) catch _ { return }
+  expect found.peaks.map(peak => peak.mz.units)
+    == positions.sorted().map(position => position * 100_000)
+}
+
+test "whole numbers load, unless every row could be one number with a decimal comma" (
+  positions: List<Position>,
+  pointed_row: u8?,
+) {
+  if positions.is_empty() { return }
+  var cells = positions.map(position => "{position}")
+  if pointed_row is some(row) { cells[Int(row) % cells.size].add(".0") }
+
+  (has_header, separator) = (each(false, true), each(",", ", ", "\t", " "))
+  header = if has_header { "mz{separator}intensity" } else { "# run 1.5" }
+  intensity = each("877", "87.7")
+  text = "{header}\n\n" + cells.map(cell => "{cell}{separator}{intensity}\n").join("")
+  if separator.has(',') and not has_header and pointed_row is none {
+    expect parse(text) fails BadLine { line: 3, .. }
+  } else {
+    expect parse(text).peaks.map(peak => peak.mz) == positions.sorted().map(whole => Mass(whole))
+  }
+}
+
 test "the m/z is read from the column that the file calls so, or the file is refused" {
   (names, cells) = each(
     (["mz", "intensity"], ["195.0877", "40"]),
