@@ -13,9 +13,6 @@
 - Is `#N/A,195.0877`, under the header `name,mz`, a peak or a comment? Today the file is refused,
   since a guess could lose a peak. So is one whose only header is `#,m/z` or `# rt,mz`, which could
   be read in place of being refused.
-- Is `195,0877`, in a peak list with no header, written with a decimal comma? Today it's an m/z of
-  195 with an intensity of 877, so such a list loads and its hits are missed. Refusing it would mean
-  that a list of whole numbers, such as `195,877`, needs a header.
 - Should part of a name ever be picked without asking? Today an only match is, so `angiotensin i`
   lists the ions of Angiotensin II, under that heading. Asking would add a line to scripts.
 - Should the hit table have a limit? Today it has none, and takes about 360 bytes of memory for each
@@ -54,6 +51,6 @@
 - A quoted cell in a catalog may span lines, which are then one row. It's refused if it looks like
   rows between stray quotes, by having a whole row's separators and a formula among its parts.
 - A quoted cell in a peak list may not span lines.
-- Numbers in a peak list use a decimal point.
+- A list that may have decimal commas is refused at its first peak's line.
 - `:load` takes the rest of its line as the path, with no quotes and no `~`.
 - Nothing is saved, so the history lasts for one session.

@@ -13,6 +13,7 @@ pub type Problem =
   | comment_or_peak
   | header_in_comment
   | needs_header
+  | decimal_comma
   | several_mz_columns
   | wrong_width(Int)  // It holds the number of columns in the first row.
   | bad_mz(Text)
@@ -26,6 +27,8 @@ pub BadLine is Shown {
       :comment_or_peak => "this may be a peak or a comment: remove the #, or put a space after it"
       :header_in_comment => "a comment above calls the second column m/z: remove the # from it"
       :needs_header => "more than two columns need a header that calls one of them mz or m/z"
+      :decimal_comma =>
+        "the comma may be a decimal comma: use a decimal point, or add the header mz,intensity"
       :several_mz_columns => "more than one column is called mz or m/z"
       :wrong_width(width) => "expected {width.with_noun("column", "columns")}, as in the first row"
       :bad_mz(cell) => "\"{cell}\" isn't an m/z"
@@ -99,6 +102,12 @@ fn Layout.read_peak(self, line: Str) -> Peak {
   Peak { mz, intensity }
 }
 
+// With no header, 195,0877 may be an m/z and an intensity, or just an m/z. A point in any m/z of
+// the list settles it.
+fn Layout.may_have_decimal_comma(self, row: Str) -> Bool {
+  not @has_header and @separator == ',' and not row.cut(',').0.has('.')
+}
+
 fn is_comment(line: Str) -> Bool { line.trim_start().starts_with("#") }
 
 // Where the m/z isn't the first column, a peak's row may start with a label such as #1 or #N/A.
@@ -157,6 +166,7 @@ fn read_peaks(body: Str) -> List<Peak> {
   }
 
   var found = List<Peak>(), layout: Layout? = none, end = -1
+  var doubtful_line: Int? = none  // It's the first peak's, while any comma may be a decimal one.
   lines = body.split_in(line_ends)
   for at, line in lines {
     spec rows = lines[..at].filter(is_row)
@@ -174,6 +184,7 @@ fn read_peaks(body: Str) -> List<Peak> {
         if layout is some(known) and known.may_be_peak(line) { fail Problem.comment_or_peak }
       } else if layout is some(known) {
         found.push(known.read_peak(line))
+        if not known.may_have_decimal_comma(line) { doubtful_line = none }
       } else {
         first = Layout.of(line)
         if not first.has_header {
@@ -182,6 +193,7 @@ fn read_peaks(body: Str) -> List<Peak> {
           }
 
           found.push(first.read_peak(line))
+          if first.may_have_decimal_comma(line) { doubtful_line = line_number_after(body[..start]) }
         }
 
         layout = first
@@ -191,6 +203,7 @@ fn read_peaks(body: Str) -> List<Peak> {
     }
   }
 
+  if doubtful_line is some(line) { fail BadLine { line, problem: :decimal_comma } }
   found
 }
 
