@@ -88,6 +88,28 @@ test "a name that only has the typed letters in order is offered, and not picked
   })
 }
 
+test "part of a name is offered, and not picked, even if it's the only match" with scenarios {
+  with_tool(() => {
+    expect run_command("", input: "angiotensin i\n:ions\n") == CommandResult {
+      exit_code: 1,
+      stdout: "1  Angiotensin II  C50H71N13O12\nType a number to pick one.\n",
+      stderr: "adducts: pick a compound first, by typing part of its name\n",
+    }
+  })
+}
+
+test "the earlier pick stays until another is chosen" with scenarios {
+  with_tool(() => {
+    scenarios.write_file("gases.csv", "name,formula\nDinitrogen,N2\nArgon,Ar\n")
+    options = "--catalog gases.csv --charge 1"
+    (argon, dinitrogen) = (output(options, "argon\n"), output(options, "dinitrogen\n"))
+    expect argon.starts_with("Argon: Ar, 39.96238 Da\n")
+    expect dinitrogen.starts_with("Dinitrogen: N2, 28.00615 Da\n")
+    expect output(options, "ARGON\nnitrogen\n:ions\n1\n")
+      == argon + "1  Dinitrogen  N2\nType a number to pick one.\n" + argon + dinitrogen
+  })
+}
+
 test "a name can't send escape codes to the terminal" with scenarios {
   with_tool(() => {
     expect not output("--catalog small.csv", "odd\n").contains("\u{1b}")
