@@ -58,6 +58,13 @@ pub fn Session.catalog_size(self) -> Size { @catalog.size() }
 
 // Takes a number as a choice from the latest list, and anything else as part of a name.
 pub fn Session.select(edit self, typed: Str) -> Text {
+  // I only get a compound by its whole name, or by its number in the list that I was offered.
+  claim if @picked != old @picked {
+    @picked is some(compound)
+      and (unicode.name_key(compound.name) == unicode.name_key(typed)
+        or (typed.parse_digits(10) is some(choice) and (old @choices).get(choice - 1) == compound))
+  }
+
   number = typed.parse_digits(10) else return @search(typed)
   is_offered = typed == "{number}" and 1 <= number <= @choices.size
   may_be_name = typed.size > max_choice_digits or not @catalog.named(typed).is_empty()

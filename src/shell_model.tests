@@ -8,6 +8,15 @@ pub table Compound | formula: Str | atoms: Atoms {
   ethane           | "C2H6"       | Atoms { counts: [2, 6, 0, 0, 0, 0, 0] }
 }
 
+// None of these is a whole name. Each has the compounds that it matches, with the best first.
+pub table Part | matches: [Compound] {
+  glycin       | [:glycine]
+  nitro        | [:nitroethane]
+  ntrthn       | [:nitroethane]
+  than         | [:ethane, :nitroethane]
+  zzz          | []
+}
+
 // The peaks are unsorted, some are repeated, and several are near the same ion.
 pub table PeakFile | positions: [F64] {
   narrow           | [98.0212, 76.0393, 74.0248, 76.0393, 76.0391, 31.0542, 29.0397, 500.0]
@@ -22,9 +31,12 @@ pub table Tolerance | ppm: F64 {
 }
 
 type Charge = Int where 1 <= it <= 3
+type Choice = Int where 0 <= it <= 3
 
 pub type Step =
   | pick(Compound)
+  | search(Part)
+  | choose(Choice)
   | load(PeakFile)
   | load_bad_file
   | unload
@@ -41,6 +53,8 @@ fn mode_name(is_positive: Bool) -> Str {
 pub fn Step.line(self) -> Text {
   match self {
     :pick(compound) => compound.name
+    :search(part) => part.name
+    :choose(number) => "{number}"
     :load(file) => ":load {file.name}"
     :load_bad_file => ":load bad"
     :unload => ":unload"
@@ -68,6 +82,7 @@ pub fn files() -> List<(Text, Text)> {
 }
 
 pub data Shell {
+  offered: List<Compound> = [],
   picked: Compound? = none,
   loaded: PeakFile? = none,
   ppm: F64 = 5.0,
@@ -111,8 +126,23 @@ fn hit_rows(ion: model.Ion, file: PeakFile, ppm: F64) -> List<Text> {
 pub fn Shell.run(edit self, step: Step) {
   match step {
     :pick(compound) => {
+      @offered = []
       @picked = compound
       @print_tables(true, true)
+    }
+    :search(part) => {
+      @offered = copy part.matches
+      for at, compound in part.matches {
+        @printed.push("{at + 1} {compound.name} {compound.formula}")
+      }
+
+      if @offered.is_empty() { @refusals += 1 } else { @printed.push("Type a number to pick one.") }
+    }
+    :choose(number) => if @offered.get(number - 1) is some(compound) {
+      @picked = compound
+      @print_tables(true, true)
+    } else {
+      @refusals += 1
     }
     :load(file) => {
       @loaded = file
