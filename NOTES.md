@@ -13,8 +13,6 @@
 - Is `#N/A,195.0877`, under the header `name,mz`, a peak or a comment? Today the file is refused,
   since a guess could lose a peak. So is one whose only header is `#,m/z` or `# rt,mz`, which could
   be read in place of being refused.
-- Should part of a name ever be picked without asking? Today an only match is, so `angiotensin i`
-  lists the ions of Angiotensin II, under that heading. Asking would add a line to scripts.
 - Should the hit table have a limit? Today it has none, and takes about 360 bytes of memory for each
   hit, so a huge tolerance on a million peaks can use up the memory.
 
@@ -26,7 +24,8 @@
 4. Each m/z is one electron lighter for each positive charge, and one heavier for each negative one.
 5. A peak is a hit only when its error is within my tolerance.
 6. No peak within my tolerance is missed, and no row of my files is silently dropped.
-7. A compound is never picked for me unless what I typed is part of its name.
+7. A compound is picked only when I type its whole name, or its number in the list that I was
+   offered.
 
 ## Other rules
 - A count can't have a leading zero, since C02 is likely a mistyped CO2.
@@ -38,9 +37,8 @@
 - A loss may use an adduct's atoms. An ion with no atoms at all isn't listed.
 - An ammonium adduct never loses ammonia, since that's the same ion as a protonated one.
 - Every pair of an ion and a peak that match is a hit, so one peak may have several explanations.
-- A search ignores case. A whole name is picked at once, and so is an only match that contains what
-  was typed, with no letters skipped. Otherwise the best ten are offered, or all that have that
-  whole name.
+- A search offers every compound that matches, up to the best ten, wherever it is in the catalog.
+  A whole name that several rows share offers all of those rows, and no others.
 - A number in the latest search's list picks from it. Any other is searched for if it's a whole name
   or has more than two digits, and is otherwise refused.
 - A name can't have a line break. One that starts with a colon is found by the rest of it.

@@ -141,6 +141,8 @@ fn Catalog.compound(self, at: Size) -> Compound {
 
 // Returns the compounds that have exactly this name, apart from case.
 pub fn Catalog.named(self, typed: Str) -> List<Compound> {
+  claim every compound in result { unicode.name_key(compound.name) == unicode.name_key(typed) }
+
   key = unicode.name_key(typed)
   var found = List<Compound>()
   for at, name in @names {

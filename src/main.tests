@@ -35,7 +35,7 @@ fn refusal(input: Str) -> Text {
 
 test "a compound's ions are listed, apart from the impossible ones" with scenarios {
   with_tool(() => {
-    expect output("--catalog small.csv --charge 1", "arg\n") == """
+    expect output("--catalog small.csv --charge 1", "argon\n") == """
       Argon: Ar, 39.96238 Da
       12 ions in positive mode, with charges up to 1
       ion        formula        m/z
@@ -112,7 +112,8 @@ test "the earlier pick stays until another is chosen" with scenarios {
 
 test "a name can't send escape codes to the terminal" with scenarios {
   with_tool(() => {
-    expect not output("--catalog small.csv", "odd\n").contains("\u{1b}")
+    shown = output("--catalog small.csv", "odd\n1\n")
+    expect shown.contains(": Xe, ") and not shown.contains("\u{1b}")
   })
 }
 
@@ -152,8 +153,8 @@ test "the hundredth choice can be picked" with scenarios {
 test "a longer number that isn't on offer is part of a name" with scenarios {
   with_tool(() => {
     scenarios.write_file("many.csv", unknowns(10))
-    expect output("--catalog many.csv", "unknown\n{each("100", "005")}\n").lines()[11]
-      == "CPD-1005: H2O, 18.01056 Da"
+    expect output("--catalog many.csv", "unknown\n{each("100", "005")}\n").lines()[11..]
+      == ["1  CPD-1005  H2O", "Type a number to pick one."]
   })
 }
 

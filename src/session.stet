@@ -71,8 +71,8 @@ pub fn Session.select(edit self, typed: Str) -> Text {
   if may_be_name and not is_offered { @search(typed) } else { @choose(number) }
 }
 
-// A whole name is picked at once, and so is an only match that contains what was typed. Otherwise
-// the best matches are offered, since a match with a letter skipped may be another compound.
+// A whole name is picked at once. Otherwise the best matches are offered, since even an only match
+// may be another compound than the one that's wanted.
 fn Session.search(edit self, typed: Str) -> Text {
   claim identical(self, Session { ..old self, choices: @choices, picked: @picked })
   claim if succeeds and @choices.is_empty() {
@@ -81,27 +81,23 @@ fn Session.search(edit self, typed: Str) -> Text {
     @picked == old @picked
   }
 
-  // I never get a compound that I didn't choose, unless what I typed is part of its name.
   claim if @picked != old @picked {
-    @picked is some(compound) and unicode.name_key(compound.name).contains(unicode.name_key(typed))
+    @picked is some(compound) and unicode.name_key(compound.name) == unicode.name_key(typed)
   }
 
   @choices = []
   named = @catalog.named(typed)
+  if named is [only] { return @pick(only) }
+
   matches = if named.is_empty() {
     @catalog.search(typed, max_choices)
   } else {
     catalog.Matches { best: named, total: named.size }
   }
 
-  match matches.best {
-    [] => fail Refusal.no_match(typed)
-    [only] if unicode.name_key(only.name).contains(unicode.name_key(typed)) => @pick(only)
-    else => {
-      @choices = matches.best
-      report.choices(matches)
-    }
-  }
+  if matches.best.is_empty() { fail Refusal.no_match(typed) }
+  @choices = matches.best
+  report.choices(matches)
 }
 
 // Tab offers every match, since it fills in the prefix that they share. With only the best few,
