@@ -77,6 +77,11 @@ test "two stray quotes don't hide the rows between them" {
     == ["line 2: a quote takes in the next rows: remove it, or keep the cell on one line"]
 }
 
+test "stray quotes are noticed even if there's no valid formula between them" {
+  expect problems("name,source,formula\nCholine,\",C5H14NO+\nCaffeine,\",C8H10N4O2\n")
+    == ["line 2: a quote takes in the next rows: remove it, or keep the cell on one line"]
+}
+
 test "part of a name finds it, in any case" {
   matches = built_in().search(each("caff", "CAFF", " cAff "), 10)
   expect names(matches.best) == ["Caffeine", "Caffeine-d9", "Caffeic acid"]
