@@ -122,6 +122,59 @@ test "stray quotes never lose a compound, or give it another's formula" {
   expect catalog.formulas.map(found => found.write()) == ["H2O", "Ar", "CH4"]
 }
 
+test "a catalog with stray quotes loads only as it would without them" {
+  formula_text = each("H2O", "C5H14NO+", "")
+  var rows: List<List<Text>> = [
+    ["name", "source", "formula", "note"],
+    ["First", "", formula_text, ""],
+    ["Second", "", "Ar", ""],
+  ]
+  rows.truncate(each(2, 3))
+  (separator, ending) = (each(",", "\t", ";", "|"), each("\n", "\r\n"))
+  plain = rows.map(row => row.join(separator)).join(ending)
+
+  edit opened = rows[each(0..rows.size)][each(0..4)]
+  opened = "\"{opened}"
+  rows[each(0..rows.size)][each(0..4)].add("\"")
+
+  catalog = parse(rows.map(row => row.join(separator)).join(ending)) catch _ { return }
+  expect problems(plain) == [] and catalog == parse(plain)
+}
+
+table NotePiece | text: Str {
+  word          | "tea"
+  formula       | "N2"
+  lf            | "\n"
+  cr_lf         | "\r\n"
+  cr            | "\r"
+  form_feed     | "\u{c}"
+  line_break    | "\u{2028}"
+}
+
+type SmallCount = Int where 0 <= it <= 4
+
+test "a note loads, unless it has several lines and as many separators as a row" (
+  more_columns: SmallCount,
+  separators_before: SmallCount,
+  separators_after: SmallCount,
+  pieces: List<NotePiece>,
+) {
+  separator = each(",", "\t")
+  middle = "a{pieces.map(piece => piece.text).join("")}b"
+  note = separator.repeat(separators_before) + middle + separator.repeat(separators_after)
+  more = separator.repeat(more_columns)
+  header = ["name", "formula", "note"].join(separator) + more
+  text = "{header}\n{["Water", "H2O", "\"{note}\""].join(separator)}{more}\n"
+
+  is_one_line = pieces.all(piece => piece is :word | :formula)
+  if is_one_line or note.count(separator) < header.count(separator) {
+    expect parse(text).names == ["Water"]
+  } else {
+    expect problems(text)
+      == ["line 2: a quote takes in the next rows: remove it, or keep the cell on one line"]
+  }
+}
+
 test "a note may have several lines" {
   note = each("wet,\ncold, and clear", "stored under\r\nN2", "H2O, or D2O, CO2")
   expect parse("name,formula,note\nWater,H2O,\"{note}\"\nArgon,Ar,").names == ["Water", "Argon"]
