@@ -44,10 +44,11 @@
 - A name can't have a line break. One that starts with a colon is found by the rest of it.
 - A new setting or peak list shows the picked compound's affected tables again.
 - A file with a bad row is refused whole, and the peaks that were loaded before stay loaded.
-- A peak list's lines may end in LF, CR LF or a bare CR. A catalog with a bare CR is refused.
+- A peak list's lines may end in LF, CR LF or a bare CR. A catalog's can't end in a bare CR.
 - A file whose rows are split by any other line break, such as a form feed or U+2028, is refused.
-- A quoted cell in a catalog may span lines, which are then one row. It's refused if it looks like
-  rows between stray quotes, by having a whole row's separators and a formula among its parts.
+- A quoted cell in a catalog spans lines if it has any kind of line break, even a bare CR.
+- A catalog whose header spans lines is refused if no row follows, since a stray quote in the header
+  may have taken in all the rows.
 - A quoted cell in a peak list may not span lines.
 - A list that may have decimal commas is refused at its first peak's line.
 - `:load` takes the rest of its line as the path, with no quotes and no `~`.

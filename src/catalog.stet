@@ -62,19 +62,14 @@ fn Catalog.add(edit self, name: Str, formula_text: Str) {
   @formulas.push(parsed)
 }
 
-fn is_formula(text: Str) -> Bool {
-  _ = formula.parse(text.trim()) catch _ { return false }
-  true
+fn spans_lines(cell: Str) -> Bool {
+  cell.has('\n') or cell.has('\r') or may_be_several_lines(cell)
 }
 
-// Two stray quotes, such as ditto marks, make one cell of all that's between them. Unlike a note of
-// several lines, that cell has a whole row's separators, and a formula between two of them.
+// Two stray quotes, such as ditto marks, make one cell of all that's between them. If the joined
+// row is as wide as the others, that cell has at least a whole row's separators.
 fn has_rows_in_quotes(cells: [Text], separator: csv.Separator) -> Bool {
-  cells.any(cell => {
-    cell.has('\n')
-      and cell.split(separator).count() >= cells.size
-      and cell.lines().any(line => line.split(separator).any(piece => is_formula(piece)))
-  })
+  cells.any(cell => spans_lines(cell) and cell.split(separator).count() >= cells.size)
 }
 
 spec fn rows_of(text: Str) -> List<List<List<u8>>> {
@@ -100,6 +95,8 @@ pub fn parse(text: Str) -> Catalog {
       fail BadCatalog { rows: [BadRow { line: reader.line, problem: :rows_in_quotes }] }
     }
 
+    header_line = reader.line
+    is_header_wrapped = reader.names.any(name => spans_lines(name))
     reader.rename_columns(name => name.trim().lower_ascii())
     (some(name_column), some(formula_column)) = (
       reader.names.find("name"),
@@ -118,6 +115,11 @@ pub fn parse(text: Str) -> Catalog {
       } catch problem {
         bad_rows.push(BadRow { line: reader.line, problem })
       }
+    }
+
+    // A header that took in every row may have any width, since no row is left to differ from it.
+    if is_header_wrapped and catalog.size() == 0 and bad_rows.is_empty() {
+      bad_rows.push(BadRow { line: header_line, problem: :rows_in_quotes })
     }
   } catch csv.ParseError(e) {
     bad_rows.push(BadRow { line: e.line, problem: :bad_csv(e.kind) })

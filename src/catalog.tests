@@ -176,8 +176,15 @@ test "a note loads, unless it has several lines and as many separators as a row"
 }
 
 test "a note may have several lines" {
-  note = each("wet,\ncold, and clear", "stored under\r\nN2", "H2O, or D2O, CO2")
+  note = each("wet,\ncold and clear", "stored under\r\nN2", "H2O, or D2O, CO2")
   expect parse("name,formula,note\nWater,H2O,\"{note}\"\nArgon,Ar,").names == ["Water", "Argon"]
+}
+
+test "a column's name may have several lines, unless it leaves no rows" {
+  expect parse("name,formula,\"vendor's\nnote\"\nWater,H2O,").names == ["Water"]
+  expect parse("name,formula,note\n").names == []
+  expect problems("\nname,formula,\"note\nWater,H2O,wet\nArgon\",Ar,dry\n")
+    == ["line 2: a quote takes in the next rows: remove it, or keep the cell on one line"]
 }
 
 test "any rows are read or refused without a panic" (rows: Text) {

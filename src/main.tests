@@ -248,6 +248,38 @@ test "a bad catalog or option stops the shell from starting" with scenarios {
   })
 }
 
+test "stray quotes stop the shell from starting, and honest ones don't" with scenarios {
+  with_tool(() => {
+    scenarios.write_file(
+      "c.csv",
+      "name,source,formula\nCholine,\",C5H14NO+\nCaffeine,\",C8H10N4O2\n",
+    )
+    expect run_command("--catalog c.csv", input: "choline\n") == CommandResult {
+      exit_code: 2,
+      stderr: "adducts: c.csv: line 2: "
+        + "a quote takes in the next rows: remove it, or keep the cell on one line\n",
+    }
+
+    scenarios.write_file(
+      "c.csv",
+      """
+        name,formula,note
+        Caffeine,C8H10N4O2,"from tea,
+        and coffee"
+        Urea,CH4N2O,"one, two, three"
+
+        """,
+    )
+    expect output("--catalog c.csv", "caff\nure\n") == """
+      1  Caffeine  C8H10N4O2
+      Type a number to pick one.
+      1  Urea  CH4N2O
+      Type a number to pick one.
+
+      """
+  })
+}
+
 test "a new setting lists the compound again, as its option would" with scenarios {
   with_tool(() => {
     expect output("", "glucose\n:charge 3\n").ends_with(output("--charge 3", "glucose\n"))
