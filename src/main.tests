@@ -396,6 +396,22 @@ test "any commands print what the model does, once there are hits" (steps: Steps
   check_against_model([Step.pick(:glycine), :load(:narrow)] + steps + [Step.hits])
 }
 
+test "--help lists the options" with scenarios {
+  with_tool(() => {
+    expect output(each("--help", "-h", "--ppm 3 --help"), "caffeine\n") == """
+      usage: adducts [options]
+      Lists the m/z values that a compound could explain. Type :help at the prompt for the commands.
+        --catalog FILE  a CSV or TSV file with the columns name and formula
+        --peaks FILE    a peak list to load
+        --ppm X         the tolerance (5.00 by default)
+        --charge N      the highest charge (2 by default)
+        --mode NAME     the polarity (one of positive, negative) (positive by default)
+        -h, --help
+
+      """
+  })
+}
+
 test ":help lists every command" with scenarios {
   with_tool(() => {
     expect output("", ":help\n").lines().map(line => line.cut(' ').0) == [

@@ -18,6 +18,12 @@ for line in '' zzz caffeine; do
   [ "$status" = 3 ] || { echo "a full disk gave $status for '$line': $(cat out)"; exit 1; }
 done
 
+for option in --help -h; do
+  status=0
+  "$PROGRAM" "$option" > /dev/full 2> out || status=$?
+  [ "$status" = 3 ] || { echo "a full disk gave $status for $option: $(cat out)"; exit 1; }
+done
+
 # The heaviest compound that's allowed, at the highest charge and the widest tolerance.
 printf 'name,formula\nHeavy,U10000000\n' > heavy.csv
 echo 9000000000 > heavy.txt
