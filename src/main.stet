@@ -164,6 +164,9 @@ fn run(take shell: Session, news: Str) -> u8 {
 }
 
 fn main() -> u8 {
+  // Console can't report that output was lost, so nothing is printed with it.
+  claim Console.print never called and Console.line never called
+
   options = cli.read<Options>(program_name) catch e { return cli.report(e) }
   (shell, news) = start(options) catch e {
     e.print()
