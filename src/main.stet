@@ -163,17 +163,27 @@ fn run(take shell: Session, news: Str) -> u8 {
   0
 }
 
-fn main() -> u8 {
-  // Console can't report that output was lost, so nothing is printed with it.
-  claim Console.print never called and Console.line never called
+// Reads the command line, and returns the exit code.
+fn run_command_line() -> u8 {
+  options = cli.read<Options>(program_name, prints_help: false) catch e {
+    if e.reason is not :help { return cli.report(e) }
+    for line in e.help { io.write_stdout("{line}\n") }
+    return 0
+  }
 
-  options = cli.read<Options>(program_name) catch e { return cli.report(e) }
   (shell, news) = start(options) catch e {
     e.print()
     return 2
   }
 
-  run(shell, news) catch e {
+  run(shell, news)
+}
+
+fn main() -> u8 {
+  // Console can't report that output was lost, so nothing is printed with it.
+  claim Console.print never called and Console.line never called
+
+  run_command_line() catch e {
     // The reader has all that it wants, as after `| head`. Shells use 141 for that.
     if e is io.Error(error) and error.reason is :closed { return 141 }
     mistake("{e}").print()
