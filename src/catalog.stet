@@ -144,6 +144,7 @@ fn Catalog.compound(self, at: Size) -> Compound {
 // Returns the compounds that have exactly this name, apart from case.
 pub fn Catalog.named(self, typed: Str) -> List<Compound> {
   claim every compound in result { unicode.name_key(compound.name) == unicode.name_key(typed) }
+  claim result.size == @names.count(name => unicode.name_key(name) == unicode.name_key(typed))
 
   key = unicode.name_key(typed)
   var found = List<Compound>()
@@ -164,6 +165,10 @@ fn Catalog.ranked(self, typed: Str) -> List<Size> {
 }
 
 pub fn Catalog.search(self, typed: Str, max_results: Size) -> Matches {
+  // Every match is counted, and is only left out if there's no more room after better ones.
+  claim result.total == @ranked(typed).size and result.best.size == min(result.total, max_results)
+  claim every place, compound in result.best { compound == @compound(@ranked(typed)[place]) }
+
   ranked = @ranked(typed)
   Matches { best: ranked.first_items(max_results).map(at => @compound(at)), total: ranked.size }
 }

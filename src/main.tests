@@ -179,6 +179,46 @@ test "each number that's offered picks the compound beside it" {
   }
 }
 
+// Returns the rows of a catalog of fillers, which have no d in their names.
+fn fillers(count: Size) -> List<Text> { List.filled_by(count, at => "X{at + 1},CH4\n") }
+
+test "a match is offered from the end of a long catalog" with scenarios {
+  with_tool(() => {
+    scenarios.write_file("c.csv", "name,formula\n{fillers(300).join("")}Dioxygen,O2\n")
+    expect output("--catalog c.csv", "diox\n") == "1  Dioxygen  O2\nType a number to pick one.\n"
+  })
+}
+
+test "every match is offered, up to ten, wherever it is in the catalog" (places: [u16; 12]) {
+  // These names match equally well, so they keep the catalog's order.
+  var rows = fillers(each(0, 2000))
+  for at, place in places[..each(1, 10, 12)] {
+    rows.insert(rows.size - Int(place) % (rows.size + 1), "Dioxin {10 + at},C{10 + at}H4\n")
+  }
+
+  matching = rows.filter(row => row.starts_with("Dioxin"))
+  var shell = shell_with("name,formula\n{rows.join("")}")
+  expect complete(shell, "diox").candidates == matching.map(row => Text(row.cut(',').0))
+
+  var expected = List<Text>()
+  for at, row in matching.first_items(10) {
+    expected.push("{at + 1} {row.trim().replace(",", " ")}")
+  }
+
+  expected.push(
+    if matching.size > 10 {
+      "Type a number to pick one, or more of the name to see the other {matching.size - 10}."
+    } else {
+      "Type a number to pick one."
+    }
+  )
+
+  offer = reply_to(edit shell, each("diox", "DXN"))
+  expect offer.lines().map(line => line.words().list().join(" ")) == expected
+  (last_name, _) = matching[matching.size - 1].cut(',')
+  expect reply_to(edit shell, last_name).starts_with("{last_name}: ")
+}
+
 test "a compound that's called by a short number can be picked" with scenarios {
   with_tool(() => {
     scenarios.write_file("series.csv", "name,formula\n7,H2O\n17,CO2\n")

@@ -85,6 +85,13 @@ fn Session.search(edit self, typed: Str) -> Text {
     @picked is some(compound) and unicode.name_key(compound.name) == unicode.name_key(typed)
   }
 
+  // I get what has that whole name, or else the best ten matches. It only fails if there are none.
+  claim match @catalog.named(typed) {
+    [] => @choices == @catalog.search(typed, 10).best and fails == @choices.is_empty()
+    [only] => succeeds and @picked == only
+    else => succeeds and @choices == @catalog.named(typed)
+  }
+
   @choices = []
   named = @catalog.named(typed)
   if named is [only] { return @pick(only) }

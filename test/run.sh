@@ -38,6 +38,11 @@ expect_line 'to see the other 999990\.$'
 expect_line '^\[M+H\]+ *C8H11N4O2 *195.08765 *195.08800 *+1.78$'
 expect_line '^Loaded 1,000,000 peaks '
 
+# A match is offered even if it's the last of them.
+printf 'Dioxygen,O2\n' >> large.csv
+echo diox | "$PROGRAM" --catalog large.csv > out
+expect_line '^1  Dioxygen  O2$'
+
 # The same peaks, with a bare CR after each.
 tr '\n' '\r' < large.txt > mac.txt
 "$PROGRAM" --peaks mac.txt < /dev/null > out
