@@ -505,6 +505,17 @@ test "whole numbers load if a comma can't be a decimal comma" with scenarios {
   })
 }
 
+test "a peak that starts with # isn't dropped for a later # and a space" with scenarios {
+  with_tool(() => {
+    scenarios.write_file("run.csv", "id,mz,note\n1,217.0700,\n#2,195.0877,see # 1\n")
+    expect run_command("--peaks run.csv") == CommandResult {
+      exit_code: 2,
+      stderr: "adducts: run.csv: line 3: "
+        + "this may be a peak or a comment: remove the #, or put a space after it\n",
+    }
+  })
+}
+
 fn screen(shell: HostProcess) -> Text {
   var pane = tui.Pane.new(80, 24, 0)
   _ = pane.push(shell.terminal_output().bytes)

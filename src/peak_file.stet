@@ -113,6 +113,8 @@ fn is_comment(line: Str) -> Bool { line.trim_start().starts_with("#") }
 // Where the m/z isn't the first column, a peak's row may start with a label such as #1 or #N/A.
 // Only the m/z is looked at, since a fault in another cell doesn't make the row a comment.
 fn Layout.may_be_peak(self, comment: Str) -> Bool {
+  claim if succeeds and @hides_peak(comment) { result }
+
   if comment.trim_start().starts_with("# ") { return false }
   cells = split_cells(comment, @separator) catch _ {
     split_cells(comment.replace("\"", ""), @separator)
@@ -158,11 +160,33 @@ spec fn are_peaks_of(found: [Peak], rows: [Str]) -> Bool {
   Layout.of(first) returns layout and layout.reads_as(rows[Int(layout.has_header)..], found)
 }
 
+// True if the line starts with a # that no space follows, and has an m/z in the m/z column.
+spec fn Layout.hides_peak(self, line: Str) -> Bool {
+  not line.is_blank()
+    and line.trim_start().starts_with("#")
+    and not line.trim_start().starts_with("# ")
+    and split_cells(line, @separator) returns cells
+    and cells.get(@mz_column) is some(cell)
+    and parse_mz(cell) is not none
+}
+
+// True if the line at `at` is such a line, by the columns of a first row that's above it.
+spec fn is_hidden_peak(lines: [Str], at: Int) -> Bool {
+  lines[..at].filter(is_row).first() is some(first)
+    and Layout.of(first) returns layout
+    and layout.hides_peak(lines[at])
+}
+
 // Returns the peaks in the order that they're written.
 fn read_peaks(body: Str) -> List<Peak> {
   // No row is dropped, repeated or merged with another.
   claim if succeeds {
     are_peaks_of(result, body.split_in(line_ends).filter(is_row))
+  }
+
+  // No peak is skipped as a comment.
+  claim if succeeds {
+    every at, _ in body.split_in(line_ends) { not is_hidden_peak(body.split_in(line_ends), at) }
   }
 
   var found = List<Peak>(), layout: Layout? = none, end = -1
@@ -172,6 +196,7 @@ fn read_peaks(body: Str) -> List<Peak> {
     spec rows = lines[..at].filter(is_row)
 
     invariant are_peaks_of(found, rows)
+    invariant every done in 0..at { not is_hidden_peak(lines, done) }
     invariant (layout is none) == (rows.size == 0)
     invariant if layout is some(known) { Layout.of(rows[0]) returns first and first == known }
 

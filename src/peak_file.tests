@@ -202,6 +202,37 @@ test "a row that has an m/z is read or refused, whatever its other cells hold" {
   expect found.peaks.map(peak => peak.mz) == [195.0877]
 }
 
+table CellPiece | text: Str {
+  hash          | "#"
+  hash_space    | "# "
+  space         | " "
+  digit         | "2"
+  word          | "see"
+}
+
+type Cell = List<CellPiece> where it.size <= 4
+
+test "a # line with an m/z is refused, unless a space follows its first #" (
+  label: Cell,
+  note: Cell,
+) {
+  (indent, separator) = (each("", " "), each(",", "\t"))
+  (after_hash, last) =
+    (label.map(piece => piece.text).join(""), note.map(piece => piece.text).join(""))
+  mz = each("195.0877", "none")
+  rows: List<List<Text>> = [
+    ["id", "mz", "note"],
+    ["1", "217.0700", ""],
+    ["{indent}#{after_hash}", mz, last],
+  ]
+  text = rows.map(row => row.join(separator)).join("\n")
+  if mz == "none" or label.first() == :space {
+    expect parse(text).peaks.map(peak => peak.mz) == [217.0700]
+  } else {
+    expect parse(text) fails BadLine { line: 3, problem: :comment_or_peak }
+  }
+}
+
 test "any text is read or refused without a panic" (text: Text) {
   _ = parse(text) catch _ { return }
 }
