@@ -26,7 +26,8 @@ pub BadLine is Shown {
       :unusual_line_break => "lines have to end in LF, CR LF or CR"
       :comment_or_peak => "this may be a peak or a comment: remove the #, or put a space after it"
       :header_in_comment => "a comment above calls the second column m/z: remove the # from it"
-      :needs_header => "more than two columns need a header that calls one of them mz or m/z"
+      :needs_header => "more than two columns need a header that calls one of them mz or m/z, "
+        + "and a header can't start with #"
       :decimal_comma =>
         "the comma may be a decimal comma: use a decimal point, or add the header mz,intensity"
       :several_mz_columns => "more than one column is called mz or m/z"

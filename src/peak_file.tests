@@ -101,12 +101,17 @@ fn refusal(text: Str) -> Text {
 test refusal {
   "1\u{c}2"     => "line 1: lines have to end in LF, CR LF or CR"
   "id,mz\n#1,2" => "line 2: this may be a peak or a comment: remove the #, or put a space after it"
-  "1 2 3"       => "line 1: more than two columns need a header that calls one of them mz or m/z"
   "#,mz\n1,2"   => "line 2: a comment above calls the second column m/z: remove the # from it"
   "mz,m/z"      => "line 1: more than one column is called mz or m/z"
   "1\n2 3"      => "line 2: expected 1 column, as in the first row"
   "1 high"      => "line 1: \"high\" isn't an intensity"
   "1,\"2"       => "line 1: {csv.ErrorKind.unclosed_quote.message()}"
+}
+
+test "three columns need a header, which can't start with #" {
+  expect refusal(each("\n1 2 3", "#,mz,intensity\n1,195.0877,40"))
+    == "line 2: more than two columns need a header that calls one of them mz or m/z, "
+      + "and a header can't start with #"
 }
 
 table Ending | text: Str {
