@@ -1,20 +1,8 @@
 # Notes
 
 ## Open questions about the spec
-- Are the masses right? Each is that of the element's most abundant isotope, and they were typed in
-  with no reference at hand. They agree with a table of mass excesses in src/elements.tests, but
-  that was typed from memory too. Someone should compare src/elements.stet with NIST's table. The
-  built-in catalog's formulas, and the masses that check them, are also from memory.
-- Which elements does the table need? It has 66 and deuterium, and lacks most lanthanides, Hf, Ta,
-  Re, Os, Ir, Th and the unstable ones.
-- Are these the right adducts, losses, file formats and defaults? SPEC.md leaves them open, and
-  README.md gives the ones chosen.
-- Should a compound with a charge of its own, such as choline, be allowed? Today it's refused.
-- Is `#N/A,195.0877`, under the header `name,mz`, a peak or a comment? Today the file is refused,
-  since a guess could lose a peak. So is one whose only header is `#,m/z` or `# rt,mz`, which could
-  be read in place of being refused.
-- Should the hit table have a limit? Today it has none, and takes about 360 bytes of memory for each
-  hit, so a huge tolerance on a million peaks can use up the memory.
+- Should `1.046,5418`, with a point for the thousands, be refused in a list with no header? Today it's
+  an m/z of 1.046, and its point lets the other rows load as whole numbers, so hits are missed.
 
 ## Rules that must always hold
 1. A formula is accepted only if every element is in the table and every count is a positive
@@ -37,6 +25,7 @@
 - A loss may use an adduct's atoms. An ion with no atoms at all isn't listed.
 - An ammonium adduct never loses ammonia, since that's the same ion as a protonated one.
 - Every pair of an ion and a peak that match is a hit, so one peak may have several explanations.
+- The hit table has no limit, since a limit would hide hits. Each takes about 360 bytes of memory.
 - A search offers every compound that matches, up to the best ten, wherever it is in the catalog.
   A whole name that several rows share offers all of those rows, and no others.
 - A number in the latest search's list picks from it. Any other is searched for if it's a whole name
