@@ -1,8 +1,8 @@
 # Notes
 
 ## Open questions about the spec
-- Should `1.046,5418`, with a point for the thousands, be refused in a list with no header? Today it's
-  an m/z of 1.046, and its point lets the other rows load as whole numbers, so hits are missed.
+- Should `1.046,5418`, with a point for the thousands, be refused in a list with no header? Today
+  it's an m/z of 1.046, and its point lets the other rows load as whole numbers, so hits are missed.
 
 ## Rules that must always hold
 1. A formula is accepted only if every element is in the table and every count is a positive
