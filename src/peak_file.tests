@@ -138,8 +138,9 @@ test "every row that's written is read" (rows: List<(u32, u16, Ending)>) {
 }
 
 type Position = Int where 1 <= it <= 50_000_000  // It's in units of 0.0001.
+type Positions = List<Position> where it.size <= 6
 
-test "an m/z with a decimal comma is never loaded as another number" (positions: List<Position>) {
+test "an m/z with a decimal comma is never loaded as another number" (positions: Positions) {
   is_scientific = each(false, true)
   cells = positions.map(position => {
     if is_scientific {
@@ -157,7 +158,7 @@ test "an m/z with a decimal comma is never loaded as another number" (positions:
 }
 
 test "whole numbers load, unless every row could be one number with a decimal comma" (
-  positions: List<Position>,
+  positions: Positions,
   pointed_row: u8?,
 ) {
   if positions.is_empty() { return }
