@@ -1,8 +1,7 @@
 # Notes
 
 ## Open questions about the spec
-- Should `1.046,5418`, with a point for the thousands, be refused in a list with no header? Today
-  it's an m/z of 1.046, and its point lets the other rows load as whole numbers, so hits are missed.
+None.
 
 ## Rules that must always hold
 1. A formula is accepted only if every element is in the table and every count is a positive
@@ -14,6 +13,11 @@
 6. No peak within my tolerance is missed, and no row of my files is silently dropped.
 7. A compound is picked only when I type its whole name, or its number in the list that I was
    offered.
+8. Apart from its `M+1` rows, the annotation has exactly the hits that picking each compound in turn
+   would give, and the saved file has every loaded peak.
+9. I'm never shown `yes` or `M+1` unless two different peaks are within my tolerance, one of the ion
+   and one of its M+1.
+10. Saving never changes a file that already exists.
 
 ## Other rules
 - A count can't have a leading zero, since C02 is likely a mistyped CO2.
@@ -40,5 +44,13 @@
   may have taken in all the rows.
 - A quoted cell in a peak list may not span lines.
 - A list that may have decimal commas is refused at its first peak's line.
-- `:load` takes the rest of its line as the path, with no quotes and no `~`.
-- Nothing is saved, so the history lasts for one session.
+- `:load` and `:save` take the rest of the line as the path, with no quotes and no `~`.
+- The history isn't saved, so it lasts for one session.
+- An M+1's m/z is rounded once, to nine places, after dividing by the charge.
+- Two lines with the same m/z are two peaks, so at a wide tolerance each can be the other's M+1.
+- A peak's line counts blank lines, comments and the header, and a CR LF ends one line.
+- `:annotate` and `:save` leave the pick and the offered list as they are.
+- Only H2O, NH3 or CO2 is a loss when a peak's rows are ordered. The proton of [M-H]- isn't one.
+- Counts in replies have commas, as in `20,000 peaks`. Line numbers don't.
+- A saved file is UTF-8 with no byte-order mark, and its lines end in LF.
+- A folder or a link at `:save`'s FILE counts as existing, even if the link leads nowhere.
