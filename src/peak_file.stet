@@ -91,16 +91,16 @@ fn Layout.of(first_row: Str) -> Layout {
 // It goes through a float, since programs export more digits than an m/z keeps.
 fn parse_mz(cell: Str) -> Mz? { Mz.of(try Mass.from_float(try cell.to_float(), :half_even)) }
 
-fn Layout.read_peak(self, line: Str) -> Peak {
-  cells = split_cells(line, @separator)
+fn Layout.read_peak(self, row: Str, line: Int) -> Peak {
+  cells = split_cells(row, @separator)
   if cells.size != @width { fail Problem.wrong_width(@width) }
   mz = parse_mz(cells[@mz_column]) else fail Problem.bad_mz(cells[@mz_column])
 
-  column = @intensity_column else return Peak { mz, intensity: none }
+  column = @intensity_column else return Peak { line, mz, intensity: none }
   intensity = cells[column]
-  if intensity.is_empty() { return Peak { mz, intensity: none } }
+  if intensity.is_empty() { return Peak { line, mz, intensity: none } }
   if intensity.to_float() is none { fail Problem.bad_intensity(intensity) }
-  Peak { mz, intensity }
+  Peak { line, mz, intensity }
 }
 
 // With no header, 195,0877 may be an m/z and an intensity, or just an m/z. A point in any m/z of
@@ -141,9 +141,8 @@ pub proof fn lines_end_at_cr_or_lf(byte: u8) {
   claim line_ends.has(byte) == (byte == '\r' or byte == '\n')
 }
 
-// Returns the number of the line that starts after `before`, in which a CR LF is one line ending.
-fn line_number_after(before: Str) -> Int {
-  1 + before.count("\n") + before.count("\r") - before.count("\r\n")
+fn is_inside_cr_lf(text: [u8], at: Int) -> Bool {
+  text.get(at - 1) == '\r' and text.get(at) == '\n'
 }
 
 spec fn is_row(line: Str) -> Bool {
@@ -151,8 +150,9 @@ spec fn is_row(line: Str) -> Bool {
 }
 
 spec fn Layout.reads_as(self, rows: [Str], found: [Peak]) -> Bool {
-  found.size == rows.size
-    and every at, row in rows { @read_peak(row) returns peak and peak == found[at] }
+  found.size == rows.size and every at, row in rows {
+    @read_peak(row, found[at].line) returns peak and peak == found[at]
+  }
 }
 
 // True if each row gives one of these peaks, in order, apart from a header in the first row.
@@ -178,6 +178,12 @@ spec fn is_hidden_peak(lines: [Str], at: Int) -> Bool {
     and layout.hides_peak(lines[at])
 }
 
+spec fn are_by_line(found: [Peak]) -> Bool {
+  every later in 0..found.size {
+    every earlier in 0..later { found[earlier].line < found[later].line }
+  }
+}
+
 // Returns the peaks in the order that they're written.
 fn read_peaks(body: Str) -> List<Peak> {
   // No row is dropped, repeated or merged with another.
@@ -190,7 +196,10 @@ fn read_peaks(body: Str) -> List<Peak> {
     every at, _ in body.split_in(line_ends) { not is_hidden_peak(body.split_in(line_ends), at) }
   }
 
-  var found = List<Peak>(), layout: Layout? = none, end = -1
+  // No two peaks have the same line.
+  claim if succeeds { are_by_line(result) }
+
+  var found = List<Peak>(), layout: Layout? = none, end = -1, line_number = 0
   var doubtful_line: Int? = none  // It's the first peak's, while any comma may be a decimal one.
   lines = body.split_in(line_ends)
   for at, line in lines {
@@ -203,13 +212,17 @@ fn read_peaks(body: Str) -> List<Peak> {
 
     start = end + 1
     end = start + line.size
+
+    // A CR LF is one line ending, so what's between the two isn't a line.
+    if line.is_empty() and is_inside_cr_lf(body.bytes, start) { continue }
+    line_number += 1
     {
       if may_be_several_lines(line) { fail Problem.unusual_line_break }
       if line.is_blank() { continue }
       if is_comment(line) {
         if layout is some(known) and known.may_be_peak(line) { fail Problem.comment_or_peak }
       } else if layout is some(known) {
-        found.push(known.read_peak(line))
+        found.push(known.read_peak(line, line_number))
         if not known.may_have_decimal_comma(line) { doubtful_line = none }
       } else {
         first = Layout.of(line)
@@ -218,14 +231,14 @@ fn read_peaks(body: Str) -> List<Peak> {
             fail Problem.header_in_comment
           }
 
-          found.push(first.read_peak(line))
-          if first.may_have_decimal_comma(line) { doubtful_line = line_number_after(body[..start]) }
+          found.push(first.read_peak(line, line_number))
+          if first.may_have_decimal_comma(line) { doubtful_line = line_number }
         }
 
         layout = first
       }
     } catch problem {
-      fail BadLine { line: line_number_after(body[..start]), problem }
+      fail BadLine { line: line_number, problem }
     }
   }
 

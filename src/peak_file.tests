@@ -1,6 +1,13 @@
-const two_peaks: List<Peak> = [
-  Peak { mz: 138.0662, intensity: "40" },
-  Peak { mz: 195.0877, intensity: "1.5e6" },
+// What a peak's row says, wherever it is in the file.
+data Reading { mz: Mz, intensity: Text? }
+
+fn readings(text: Str) -> List<Reading> {
+  parse(text).peaks.map(peak => Reading { mz: peak.mz, intensity: peak.intensity })
+}
+
+const two_peaks: List<Reading> = [
+  Reading { mz: 138.0662, intensity: "40" },
+  Reading { mz: 195.0877, intensity: "1.5e6" },
 ]
 
 test "columns may be separated by spaces, tabs or commas" {
@@ -9,19 +16,24 @@ test "columns may be separated by spaces, tabs or commas" {
     "195.0877\t1.5e6\r\n138.0662\t40\r\n",
     "\u{feff}# scan 12\n\n195.0877, 1.5e6\n  # weak\n138.0662, 40\n",
   )
-  expect parse(text).peaks == two_peaks
+  expect readings(text) == two_peaks
 }
 
 test "lines that end in a bare CR are rows of their own" {
   text = each("195.0877\r217.0696\r", "# c\r195.0877\r217.0696\r", "mz\r195.0877\r217.0696")
-  expect parse(text).peaks
-    == [Peak { mz: 195.0877, intensity: none }, Peak { mz: 217.0696, intensity: none }]
+  expect readings(text)
+    == [Reading { mz: 195.0877, intensity: none }, Reading { mz: 217.0696, intensity: none }]
 }
 
 test "a bad line has the same number whichever way lines end" {
   ending = each("\n", "\r\n", "\r")
   expect parse("\u{feff}# µ{ending}{ending}100{ending}x{ending}") fails BadLine { line: 4, .. }
   expect parse("100\r101\r\n102\n\rx") fails BadLine { line: 5, .. }
+}
+
+test "a peak's line counts the header, comments and blank lines, whichever way lines end" {
+  rows: List<Text> = ["\u{feff}# µ", "mz", "300", "", "100", "# 200", "100"]
+  expect parse(rows.join(each("\n", "\r\n", "\r"))).peaks.map(peak => peak.line) == [5, 7, 3]
 }
 
 test "rows that are split by another kind of line break are refused" {
@@ -31,7 +43,7 @@ test "rows that are split by another kind of line break are refused" {
 }
 
 test "a page break between lines hides no row" {
-  expect parse("195.0877 1.5e6\n\u{c}\n\u{c}138.0662 40\u{c}").peaks == two_peaks
+  expect readings("195.0877 1.5e6\n\u{c}\n\u{c}138.0662 40\u{c}") == two_peaks
 }
 
 test "a peak whose label starts with # isn't skipped as a comment" {
@@ -50,7 +62,7 @@ test "a row can still be commented out" {
     "mz,id\n#138.0662,1\n195.0877,2",
     "195.0877\n#138.0662",
   )
-  expect parse(text).peaks == [Peak { mz: 195.0877, intensity: none }]
+  expect readings(text) == [Reading { mz: 195.0877, intensity: none }]
 }
 
 test "a header says which columns to read" {
@@ -59,7 +71,7 @@ test "a header says which columns to read" {
     "\"mz\" \"intensity\"\n195.0877 1.5e6\n138.0662 40",
     "\"note\",\"intensity\",\"MZ\"\n\"a, b\",1.5e6,195.0877\n,40,138.0662",
   )
-  expect parse(text).peaks == two_peaks
+  expect readings(text) == two_peaks
 }
 
 test "a header that starts with # doesn't let another column pass for the m/z" {
@@ -68,8 +80,8 @@ test "a header that starts with # doesn't let another column pass for the m/z" {
 }
 
 test "the intensity is optional" {
-  expect parse(each("195.0877", "mz,intensity\n195.0877,", "rt,mz\n3.2,195.0877")).peaks
-    == [Peak { mz: 195.0877, intensity: none }]
+  expect readings(each("195.0877", "mz,intensity\n195.0877,", "rt,mz\n3.2,195.0877"))
+    == [Reading { mz: 195.0877, intensity: none }]
 }
 
 test "extra digits are rounded away" {
@@ -125,7 +137,7 @@ table Ending | text: Str {
 
 test "every row that's written is read" (rows: List<(u32, u16, Ending)>) {
   written = rows.map(((position, height, _)) => {
-    Peak { mz: Mass.units(Int(position) * 1000 + 1), intensity: "{height}" }
+    Reading { mz: Mass.units(Int(position) * 1000 + 1), intensity: "{height}" }
   })
 
   separator = each(" ", "\t", ",")
@@ -134,7 +146,14 @@ test "every row that's written is read" (rows: List<(u32, u16, Ending)>) {
     text.add("{peak.mz}{separator}{peak.intensity else ""}{rows[at].2.text}")
   }
 
-  expect parse(text).peaks == written.sorted_by(peak => peak.mz)
+  expect readings(text) == written.sorted_by(peak => peak.mz)
+}
+
+test "a peak has the line that an error in its row would have" (endings: List<Ending>) {
+  above = endings.map(ending => "100 5{ending.text}").join("")
+  line = 1 + above.count("\n") + above.count("\r") - above.count("\r\n")
+  expect parse("{above}200 5").peaks.last()?.line == line
+  expect parse("{above}x 5") fails BadLine { line: reported, .. } and reported == line
 }
 
 type Position = Int where 1 <= it <= 50_000_000  // It's in units of 0.0001.

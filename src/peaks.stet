@@ -8,8 +8,9 @@ pub type Tolerance = Ppm where 0 < it <= 1_000_000, "must be from 0.01 to 100000
 // The number of a Ppm's units that make up the whole of the expected m/z.
 const ppm_units_in_whole = 100_000_000
 
-// The intensity is only shown, so it's kept as it was written.
-pub data Peak { mz: Mz, intensity: Text? }
+// The line is the peak's in its file, counted from 1, and tells it from another that's just like
+// it. The intensity is only shown, so it's kept as it was written.
+pub data Peak { line: Int, mz: Mz, intensity: Text? }
 
 // The error is positive if the peak is above the expected m/z.
 pub data Hit { peak: Peak, error: Ppm }

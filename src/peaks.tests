@@ -1,5 +1,9 @@
 fn peak_list(positions: [Mz]) -> PeakList {
-  PeakList.new(positions.map(mz => Peak { mz, intensity: none }))
+  PeakList.new(List.filled_by(positions.size, at => Peak {
+    line: at + 1,
+    mz: positions[at],
+    intensity: none,
+  }))
 }
 
 fn errors(positions: [Mz], expected: Mz, tolerance: Tolerance) -> List<Ppm> {
