@@ -6,6 +6,9 @@ import ./recipes { Change, ChargeLimit, Polarity, Recipe }
 // Daltons for each unit of charge.
 pub type Mz = Mass where it > 0
 
+// How much heavier carbon-13 is than carbon-12.
+const carbon_13_excess: Mass = 1.003354835
+
 pub type Ion { pub readonly recipe: Recipe, pub readonly atoms: Composition, pub readonly mz: Mz }
   claim every element: Element { @atoms.count(element) >= 0 }
 
@@ -81,6 +84,15 @@ pub fn Ion.of(compound: Composition, recipe: Recipe) -> Ion? {
   if not atoms.is_possible() { return none }
 
   Ion { recipe, atoms, mz: mass_to_charge(atoms.mass(), recipe.charge()) }
+}
+
+// Returns the m/z of the same ion with one carbon-13, or none if it has no carbon.
+pub fn Ion.m_plus_one(self) -> Mz? {
+  claim (result is none) == (@atoms.count(:carbon) == 0)
+  claim if result is some(mz) { is_mz_of(mz, @atoms.mass() + 1.003354835, @recipe.charge()) }
+
+  if @atoms.count(:carbon) == 0 { return none }
+  mass_to_charge(@atoms.mass() + carbon_13_excess, @recipe.charge())
 }
 
 pub fn expected(compound: Composition, max_charge: ChargeLimit, polarity: Polarity) -> List<Ion> {

@@ -1,7 +1,7 @@
 // These tests run the real main on a simulated machine.
 import extra/tui
 import server/scenarios { CommandResult, HostProcess, becomes_true, run_command, start_command }
-import ./shell_model { Shell, Step }
+import ./shell_model { PeakFile, Shell, Step }
 
 const small_catalog = "name,formula\nArgon,Ar\nTwin,H2\nTwin,He\nTwins,Ne\n\"Odd\u{1b}[2J\",Xe\n"
 
@@ -344,11 +344,11 @@ test "a bad setting is refused, and changes nothing" with scenarios {
 
 const caffeine_hits = """
   4 hits within 5 ppm in run 1.txt
-  ion         formula              m/z   observed    ppm  intensity
-  [M+H]+      C8H11N4O2      195.08765  195.08770  +0.25      15000
-  [M+Na]+     C8H10N4NaO2    217.06960  217.07000  +1.86        900
-  [2M+2H]2+   C16H22N8O4     195.08765  195.08770  +0.25      15000
-  [2M+2Na]2+  C16H20N8Na2O4  217.06960  217.07000  +1.86        900
+  ion         formula              m/z   observed    ppm  intensity  13C
+  [M+H]+      C8H11N4O2      195.08765  195.08770  +0.25      15000  no
+  [M+Na]+     C8H10N4NaO2    217.06960  217.07000  +1.86        900  no
+  [2M+2H]2+   C16H22N8O4     195.08765  195.08770  +0.25      15000  no
+  [2M+2Na]2+  C16H20N8Na2O4  217.06960  217.07000  +1.86        900  no
 
   """
 
@@ -357,6 +357,21 @@ test "hits follow the ions, with their errors" with scenarios {
     expected = "Loaded 4 peaks from run 1.txt.\n" + output("", "caffeine\n") + "\n" + caffeine_hits
     expect output("--peaks 'run 1.txt'", "caffeine\n") == expected
     expect output("", ":load run 1.txt\ncaffeine\n") == expected
+  })
+}
+
+test "a hit says whether another peak is its M+1" with scenarios {
+  with_tool(() => {
+    scenarios.write_file("run.txt", "195.0877 15000\n196.0910 1300\n217.0700 900\n")
+    expect output("--peaks run.txt", "caffeine\n").ends_with("""
+      4 hits within 5 ppm in run.txt
+      ion         formula              m/z   observed    ppm  intensity  13C
+      [M+H]+      C8H11N4O2      195.08765  195.08770  +0.25      15000  yes
+      [M+Na]+     C8H10N4NaO2    217.06960  217.07000  +1.86        900  no
+      [2M+2H]2+   C16H22N8O4     195.08765  195.08770  +0.25      15000  no
+      [2M+2Na]2+  C16H20N8Na2O4  217.06960  217.07000  +1.86        900  no
+
+      """)
   })
 }
 
@@ -433,7 +448,9 @@ test "any commands print what the model does" (steps: Steps) with scenarios {
 }
 
 test "any commands print what the model does, once there are hits" (steps: Steps) with scenarios {
-  check_against_model([Step.pick(:glycine), :load(:narrow)] + steps + [Step.hits])
+  check_against_model(
+    [Step.pick(:glycine), :load(each(PeakFile.narrow, :isotopic))] + steps + [Step.hits]
+  )
 }
 
 test "--help lists the options" with scenarios {
@@ -466,9 +483,9 @@ test "a peak list with bare CRs and no intensities gives all of its hits" with s
     scenarios.write_file("mac.txt", "# c\r195.0877\r217.0696\r")
     expect output("--peaks mac.txt --charge 1", "caffeine\n").ends_with("""
       2 hits within 5 ppm in mac.txt
-      ion      formula            m/z   observed    ppm  intensity
-      [M+H]+   C8H11N4O2    195.08765  195.08770  +0.25
-      [M+Na]+  C8H10N4NaO2  217.06960  217.06960  +0.02
+      ion      formula            m/z   observed    ppm  intensity  13C
+      [M+H]+   C8H11N4O2    195.08765  195.08770  +0.25             no
+      [M+Na]+  C8H10N4NaO2  217.06960  217.06960  +0.02             no
 
       """)
   })

@@ -60,10 +60,27 @@ pub fn PeakList.hits(self, expected: Mz, tolerance: Tolerance) -> List<Hit> {
   // Rounding never makes a hit look as if it's out of tolerance.
   claim every hit in result { -tolerance <= hit.error <= tolerance }
 
+  @near(expected, tolerance).map(peak => Hit { peak, error: error_of(peak.mz, expected) })
+}
+
+// True if a peak on another line than this one's is within the tolerance.
+pub spec fn PeakList.is_other_within(self, peak: Peak, expected: Mz, tolerance: Tolerance) -> Bool {
+  any other in @peaks {
+    other.line != peak.line and is_within(other.mz, expected, tolerance)
+  }
+}
+
+pub fn PeakList.has_other_hit(self, peak: Peak, expected: Mz, tolerance: Tolerance) -> Bool {
+  claim result == @is_other_within(peak, expected, tolerance)
+
+  @near(expected, tolerance).any(other => other.line != peak.line)
+}
+
+fn PeakList.near(self, expected: Mz, tolerance: Tolerance) -> [Peak] {
   margin = expected.mul_div(tolerance.units, ppm_units_in_whole, :floor) else never
   start = @peaks.partition_point(peak => expected - peak.mz > margin)
   end = @peaks.partition_point(peak => peak.mz - expected <= margin)
-  @peaks[start..end].map(peak => Hit { peak, error: error_of(peak.mz, expected) })
+  @peaks[start..end]
 }
 
 fn error_of(observed: Mz, expected: Mz) -> Ppm {

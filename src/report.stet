@@ -6,6 +6,7 @@ import ./composition { Composition }
 import ./elements { Mass }
 import ./formula
 import ./ions { Ion }
+import ./isotopes
 import ./peaks { Hit, PeakList, Ppm, Tolerance }
 
 type ShownMass = Decimal(5)
@@ -63,10 +64,15 @@ fn hit_cells(hit: Hit) -> List<Text> {
   [mass_text(hit.peak.mz), error, hit.peak.intensity else ""]
 }
 
+fn hit_row(ion: Ion, hit: Hit, observed: PeakList, tolerance: Tolerance) -> List<Text> {
+  evidence = isotopes.evidence(ion, hit.peak, observed, tolerance)
+  ion_cells(ion) + hit_cells(hit) + [Text(evidence.label)]
+}
+
 // There's a row for each pair of an ion and a peak, since either may match several of the other.
 fn hit_rows(expected: [Ion], observed: PeakList, tolerance: Tolerance) -> List<List<Text>> {
   claim result == expected.flat_map(ion => {
-    observed.hits(ion.mz, tolerance).map(hit => ion_cells(ion) + hit_cells(hit))
+    observed.hits(ion.mz, tolerance).map(hit => hit_row(ion, hit, observed, tolerance))
   })
 
   // There are as many rows as there are pairs within the tolerance.
@@ -76,7 +82,9 @@ fn hit_rows(expected: [Ion], observed: PeakList, tolerance: Tolerance) -> List<L
 
   var rows = List<List<Text>>()
   for ion in expected {
-    for hit in observed.hits(ion.mz, tolerance) { rows.push(ion_cells(ion) + hit_cells(hit)) }
+    for hit in observed.hits(ion.mz, tolerance) {
+      rows.push(hit_row(ion, hit, observed, tolerance))
+    }
   }
 
   rows
@@ -87,8 +95,8 @@ fn hit_summary(hit_count: Int, tolerance: Tolerance, source: Str) -> Text {
 }
 
 fn format_hits(take rows: List<List<Text>>) -> Text {
-  rows.insert(0, ["ion", "formula", "m/z", "observed", "ppm", "intensity"])
-  unicode.format_table(rows, [:left, :left, :right, :right, :right, :right])
+  rows.insert(0, ["ion", "formula", "m/z", "observed", "ppm", "intensity", "13C"])
+  unicode.format_table(rows, [:left, :left, :right, :right, :right, :right, :left])
 }
 
 pub fn hit_table(expected: [Ion], observed: PeakList, tolerance: Tolerance, source: Str) -> Text {

@@ -1,11 +1,13 @@
 // A plain model of a whole session, for main.tests. It uses none of the program's code.
 import ./model { Atoms }
 
-// Glycine and its isomer differ only in name, and ethane can't lose water by itself.
+// Glycine and its isomer differ only in name, and ethane can't lose water by itself. Water's
+// ions only have carbon from an adduct.
 pub table Compound | formula: Str | atoms: Atoms {
   glycine          | "C2H5NO2"    | Atoms { counts: [2, 5, 1, 2, 0, 0, 0] }
   nitroethane      | "C2H5NO2"    | Atoms { counts: [2, 5, 1, 2, 0, 0, 0] }
   ethane           | "C2H6"       | Atoms { counts: [2, 6, 0, 0, 0, 0, 0] }
+  water            | "H2O"        | Atoms { counts: [0, 2, 0, 1, 0, 0, 0] }
 }
 
 // None of these is a whole name. Each has the compounds that it matches, with the best first.
@@ -17,17 +19,20 @@ pub table Part | matches: [Compound] {
   zzz          | []
 }
 
-// The peaks are unsorted, some are repeated, and several are near the same ion.
+// The peaks are unsorted, some are repeated, and several are near the same ion. Some of the
+// isotopic ones are the M+1 of another, one is an M+1 alone, and one is an ion with no carbon.
 pub table PeakFile | positions: [F64] {
   narrow           | [98.0212, 76.0393, 74.0248, 76.0393, 76.0391, 31.0542, 29.0397, 500.0]
   wide             | [151.0713, 76.0412, 38.5233, 149.0571, 110.0014, 53.0359, 58.0287, 65.0164]
+  isotopic         | [77.0427, 76.0393, 76.541, 75.0281, 74.0248, 76.0393, 33.0528, 19.0178, 20.0212]
   empty            | []
 }
 
-pub table Tolerance | ppm: F64 {
-  tight             | 0.5
-  usual             | 5.0
-  loose             | 3000.0
+pub table Tolerance  | ppm: F64 {
+  tight              | 0.5
+  usual              | 5.0
+  loose              | 3000.0
+  wider_than_spacing | 20000.0
 }
 
 type Charge = Int where 1 <= it <= 3
@@ -108,18 +113,33 @@ fn Shell.print_tables(edit self, has_ions: Bool, has_hits: Bool) {
     rows = ions.flat_map(ion => hit_rows(ion, file, @ppm))
     if has_ions { @printed.push("") }
     @printed.push("{rows.size.with_noun("hit", "hits")} within {@ppm} ppm in {file.name}")
-    if rows.size > 0 { @printed.push("ion formula m/z observed ppm intensity") }
+    if rows.size > 0 { @printed.push("ion formula m/z observed ppm intensity 13C") }
     @printed.append(rows)
   }
 }
 
+// Returns the numbers of the file's rows, by m/z.
+fn PeakFile.rows(self) -> List<Int> {
+  List.filled_by(@positions.size, at => at).sorted_by(at => @positions[at])
+}
+
+fn PeakFile.error(self, at: Int, expected: F64) -> F64 {
+  (@positions[at] - expected) / expected * 1e6
+}
+
+fn PeakFile.rows_near(self, expected: F64, ppm: F64) -> List<Int> {
+  @rows().filter(at => @error(at, expected).abs() <= ppm)
+}
+
+fn carbon_13(ion: model.Ion, file: PeakFile, at: Int, ppm: F64) -> Str {
+  heavier = ion.m_plus_one() else return "n/a"
+  if file.rows_near(heavier, ppm).any(other => other != at) { "yes" } else { "no" }
+}
+
 fn hit_rows(ion: model.Ion, file: PeakFile, ppm: F64) -> List<Text> {
-  rows = List.filled_by(file.positions.size, at => at).sorted_by(at => file.positions[at])
-  rows.filter_map(at => {
-    observed = file.positions[at]
-    error = (observed - ion.mz) / ion.mz * 1e6
-    if error.abs() > ppm { return none }
-    "{ion.label} {ion.atoms.hill_formula()} {ion.mz} {observed} {error} {at}"
+  file.rows_near(ion.mz, ppm).map(at => {
+    "{ion.label} {ion.atoms.hill_formula()} {ion.mz} {file.positions[at]} {file.error(at, ion.mz)} "
+      + "{at} {carbon_13(ion, file, at, ppm)}"
   })
 }
 

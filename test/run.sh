@@ -9,7 +9,7 @@ expect_line() {
 printf '195.0877 15000\n217.0700 900\n' > run.txt
 printf ':load run.txt\ncaff\n1\n' | "$PROGRAM" > out
 expect_line '^\[M+H\]+ *C8H11N4O2 *195.08765$'
-expect_line '^\[M+Na\]+ *C8H10N4NaO2 *217.06960 *217.07000 *+1.86 *900$'
+expect_line '^\[M+Na\]+ *C8H10N4NaO2 *217.06960 *217.07000 *+1.86 *900  no$'
 
 # Lost output exits with 3, even if it's only the line about the peak list.
 for line in '' zzz caffeine; do
@@ -28,14 +28,14 @@ done
 printf 'name,formula\nHeavy,U10000000\n' > heavy.csv
 echo 9000000000 > heavy.txt
 echo heavy | "$PROGRAM" --catalog heavy.csv --peaks heavy.txt --charge 100 --ppm 1000000 > out
-expect_line '^\[3M+H\]+ *HU30000000 *7141523653.00728 *9000000000.00000 *+260235.27$'
+expect_line '^\[3M+H\]+ *HU30000000 *7141523653.00728 *9000000000.00000 *+260235.27  *n/a$'
 
 # A catalog and a peak list of a million rows each.
 awk 'BEGIN { print "name,formula"; for (i = 1; i <= 1000000; i++) print "Compound " i ",C8H10N4O2" }' > large.csv
 awk 'BEGIN { for (i = 1000000; i > 0; i--) printf "%.3f\n", i / 1000 }' > large.txt
 printf 'comp\ncompound 999999\n' | "$PROGRAM" --catalog large.csv --peaks large.txt > out
 expect_line 'to see the other 999990\.$'
-expect_line '^\[M+H\]+ *C8H11N4O2 *195.08765 *195.08800 *+1.78$'
+expect_line '^\[M+H\]+ *C8H11N4O2 *195.08765 *195.08800 *+1.78  *yes$'
 expect_line '^Loaded 1,000,000 peaks '
 
 # A match is offered even if it's the last of them.
