@@ -141,6 +141,12 @@ fn Catalog.compound(self, at: Size) -> Compound {
   Compound { name: @names[at], formula: @formulas[at] }
 }
 
+pub fn Catalog.all(self) -> List<Compound> {
+  claim result.size == @size() and every at, compound in result { compound == @compound(at) }
+
+  List.filled_by(@size(), at => @compound(at))
+}
+
 // Returns the compounds that have exactly this name, apart from case.
 pub fn Catalog.named(self, typed: Str) -> List<Compound> {
   claim every compound in result { unicode.name_key(compound.name) == unicode.name_key(typed) }

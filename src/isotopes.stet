@@ -1,13 +1,17 @@
 // What carbon-13 says about a hit. Only m/z is judged, and not intensity or retention time.
-import ./ions { Ion }
-import ./peaks { Peak, PeakList, Tolerance }
+import ./ions { Ion, Mz }
+import ./peaks { Hit, Peak, PeakList, Tolerance }
 
 // What the column 13C says of a peak and an ion.
-pub table Evidence | label: Str {
-  confirmed        | "yes"
-  unconfirmed      | "no"
-  no_carbon        | "n/a"
+pub table Evidence | label: Str | has_carbon_13: Bool {
+  confirmed        | "yes"      | true
+  unconfirmed      | "no"       | false
+  no_carbon        | "n/a"      | false
+  m_plus_one       | "M+1"      | true
 }
+
+// A peak that an ion explains. `expected` is the ion's m/z, or its M+1's.
+pub data Match { expected: Mz, hit: Hit, evidence: Evidence }
 
 // Returns the evidence for a peak that's a hit for the ion.
 pub fn evidence(ion: Ion, peak: Peak, observed: PeakList, tolerance: Tolerance) -> Evidence {
@@ -19,4 +23,19 @@ pub fn evidence(ion: Ion, peak: Peak, observed: PeakList, tolerance: Tolerance) 
 
   heavier = ion.m_plus_one() else return :no_carbon
   if observed.has_other_hit(peak, heavier, tolerance) { :confirmed } else { :unconfirmed }
+}
+
+// Returns the ion's hits, and then those of its M+1 for which another peak is the ion itself.
+pub fn matches(ion: Ion, observed: PeakList, tolerance: Tolerance) -> List<Match> {
+  own = observed.hits(ion.mz, tolerance).map(hit => {
+    Match { expected: ion.mz, hit, evidence: evidence(ion, hit.peak, observed, tolerance) }
+  })
+
+  // Most ions have no hit, and so can have no M+1.
+  if own.is_empty() { return own }
+  heavier = ion.m_plus_one() else return own
+  own
+    + observed.hits(heavier, tolerance)
+      .filter(hit => observed.has_other_hit(hit.peak, ion.mz, tolerance))
+      .map(hit => Match { expected: heavier, hit, evidence: :m_plus_one })
 }

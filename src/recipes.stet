@@ -56,6 +56,9 @@ pub fn Recipe.charge(self) -> Int {
   @changes.sum(change => change.count * change.group.charge)
 }
 
+// True if it loses a neutral group. The proton that [M-H]- gives up is how it gets its charge.
+pub fn Recipe.has_loss(self) -> Bool { @changes.any(change => neutral_losses.has(change.group)) }
+
 // Returns the usual notation, such as [2M+H+Na-H2O]2+.
 pub fn Recipe.label(self) -> Text {
   changes = @changes.map(change => {

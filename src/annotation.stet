@@ -1,0 +1,74 @@
+// Matches a whole peak list against a whole catalog.
+import ./catalog { Catalog, Compound }
+import ./composition { Composition }
+import ./ions { Ion }
+import ./isotopes { Match }
+import ./peaks { Peak, PeakList, Ppm, Tolerance }
+import ./recipes { ChargeLimit, Polarity, Recipe }
+
+// An ion is large, so all of its matches share it.
+pub data Explanation { compound: Text, ion: Frozen<Ion>, found: Match }
+
+// The best explanation is first, and an unexplained peak has none.
+pub data AnnotatedPeak { peak: Peak, explanations: List<Explanation> }
+
+fn explain_by_ion(
+  compound: Compound,
+  ion: Ion,
+  observed: PeakList,
+  tolerance: Tolerance,
+) -> List<Explanation> {
+  matches = isotopes.matches(ion, observed, tolerance)
+  if matches.is_empty() { return [] }
+
+  shared_ion = Frozen.of(ion)
+  matches.map(found => Explanation { compound: compound.name, ion: shared_ion, found })
+}
+
+// Returns the explanations in the catalog's order, with each ion before its M+1.
+fn explain(
+  compounds: Catalog,
+  max_charge: ChargeLimit,
+  polarity: Polarity,
+  observed: PeakList,
+  tolerance: Tolerance,
+) -> List<Explanation> {
+  compounds.all().flat_map(compound => {
+    ions.expected(Composition.of(compound.formula), max_charge, polarity)
+      .flat_map(ion => explain_by_ion(compound, ion, observed, tolerance))
+  })
+}
+
+// The lowest rank is the best. `places` has each recipe's place in the order of the ion table.
+fn Explanation.rank(self, places: Map<Recipe, Size>) -> (Bool, Int, Int, Bool, Ppm, Size) {
+  recipe = @ion.recipe
+  (
+    not @found.evidence.has_carbon_13,
+    recipe.molecules,
+    recipe.charge().abs(),
+    recipe.has_loss(),
+    @found.hit.error.abs(),
+    places.get(recipe) else panic("every ion is made by a listed recipe"),
+  )
+}
+
+// Returns every peak, by m/z and then by line.
+pub fn annotate(
+  compounds: Catalog,
+  max_charge: ChargeLimit,
+  polarity: Polarity,
+  observed: PeakList,
+  tolerance: Tolerance,
+) -> List<AnnotatedPeak> {
+  var places = Map<Recipe, Size>()
+  for place, recipe in recipes.up_to(max_charge, polarity) { places[recipe] = place }
+
+  by_line = explain(compounds, max_charge, polarity, observed, tolerance)
+    .group_by(explanation => explanation.found.hit.peak.line)
+  observed.peaks.map(peak => {
+    explanations = by_line.get(peak.line) else return AnnotatedPeak { peak, explanations: [] }
+
+    // The sort is stable, so equal ranks stay in the order that `explain` gives.
+    AnnotatedPeak { peak, explanations: explanations.sorted_by(each => each.rank(places)) }
+  })
+}
