@@ -11,6 +11,7 @@ pub table Verb | operand: Str        | summary: Str {
   mode         | "positive|negative" | "set the polarity"
   ions         | ""                  | "list the compound's expected ions"
   hits         | ""                  | "list the peaks that match those ions"
+  annotate     | ""                  | "match the peaks against the whole catalog"
   help         | ""                  | "show this help"
   quit         | ""                  | "leave, as Ctrl-D does"
 }
@@ -25,6 +26,7 @@ pub type Command =
   | set_mode(Polarity)
   | ions
   | hits
+  | annotate
   | help
   | quit
 
@@ -63,6 +65,7 @@ fn Verb.with_operand(self, operand: Str) -> Command? {
     :mode => :set_mode(try Polarity.from_name(operand))
     :ions => :ions
     :hits => :hits
+    :annotate => :annotate
     :help => :help
     :quit => :quit
   }

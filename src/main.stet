@@ -88,6 +88,7 @@ fn answer(edit shell: Session, line: Str) -> Text? {
     :set_mode(polarity) => shell.set_mode(polarity)
     :ions => shell.show_ions()
     :hits => shell.show_hits()
+    :annotate => shell.show_annotation()
     :help => commands.help()
     :quit => none
   }

@@ -406,6 +406,160 @@ test "there are no hits without a peak list" with scenarios {
   })
 }
 
+test "a run is annotated from the whole catalog, with no pick" with scenarios {
+  with_tool(() => {
+    scenarios.write_file(
+      "run.csv",
+      """
+        # run 7
+        mz,intensity
+        217.0700,900
+        195.0877,15000
+        
+        196.0910,1300
+        412.7300,80
+        523.7746,5200
+        524.2762,2800
+
+        """,
+    )
+    expect output("--peaks run.csv", ":annotate\n") == """
+      Loaded 6 peaks from run.csv.
+      line   observed  intensity  compound        ion            formula         expected    ppm  13C
+         4  195.08770      15000  Caffeine        [M+H]+         C8H11N4O2      195.08765  +0.25  yes
+         4  195.08770      15000  Cortisol        [M+2Na-H2O]2+  C21H28Na2O4    195.08860  -4.62  no
+         4  195.08770      15000  Caffeine        [2M+2H]2+      C16H22N8O4     195.08765  +0.25  no
+         6  196.09100       1300  Caffeine        [M+H]+         C8H11N4O2      196.09101  -0.03  M+1
+         6  196.09100       1300  Tryptophan      [2M+2H-H2O]2+  C22H24N4O3     196.09187  -4.45  no
+         3  217.07000        900  Caffeine        [M+Na]+        C8H10N4NaO2    217.06960  +1.86  no
+         3  217.07000        900  Caffeine        [2M+2Na]2+     C16H20N8Na2O4  217.06960  +1.86  no
+         8  523.77460       5200  Angiotensin II  [M+2H]2+       C50H73N13O12   523.77453  +0.13  yes
+         9  524.27620       2800  Angiotensin II  [M+2H]2+       C50H73N13O12   524.27621  -0.02  M+1
+      5 of 6 peaks explained within 5 ppm in run.csv, 4 with 13C
+
+      """
+  })
+}
+
+test "isomers and repeated peaks each get their rows" with scenarios {
+  with_tool(() => {
+    scenarios.write_file(
+      "c.csv",
+      """
+        name,formula
+        Creatine,C4H9N3O2
+        Creatinine,C4H7N3O
+        Leucine,C6H13NO2
+        Isoleucine,C6H13NO2
+        Lactic acid,C3H6O3
+        Glucose,C6H12O6
+
+        """,
+    )
+    scenarios.write_file(
+      "run.txt",
+      "203.0526 700\n132.1019 50\n114.0662 400\n132.1019 60\n203.5543 45\n",
+    )
+    expect output("--catalog c.csv --peaks run.txt", ":annotate\n") == """
+      Loaded 5 peaks from run.txt.
+      line   observed  intensity  compound     ion         formula        expected    ppm  13C
+         3  114.06620        400  Creatinine   [M+H]+      C4H8N3O       114.06619  +0.10  no
+         3  114.06620        400  Creatine     [M+H-H2O]+  C4H8N3O       114.06619  +0.10  no
+         3  114.06620        400  Creatinine   [2M+2H]2+   C8H16N6O2     114.06619  +0.10  no
+         2  132.10190         50  Leucine      [M+H]+      C6H14NO2      132.10191  -0.04  no
+         2  132.10190         50  Isoleucine   [M+H]+      C6H14NO2      132.10191  -0.04  no
+         2  132.10190         50  Leucine      [2M+2H]2+   C12H28N2O4    132.10191  -0.04  no
+         2  132.10190         50  Isoleucine   [2M+2H]2+   C12H28N2O4    132.10191  -0.04  no
+         4  132.10190         60  Leucine      [M+H]+      C6H14NO2      132.10191  -0.04  no
+         4  132.10190         60  Isoleucine   [M+H]+      C6H14NO2      132.10191  -0.04  no
+         4  132.10190         60  Leucine      [2M+2H]2+   C12H28N2O4    132.10191  -0.04  no
+         4  132.10190         60  Isoleucine   [2M+2H]2+   C12H28N2O4    132.10191  -0.04  no
+         1  203.05260        700  Glucose      [2M+2Na]2+  C12H24Na2O12  203.05261  -0.04  yes
+         1  203.05260        700  Glucose      [M+Na]+     C6H12NaO6     203.05261  -0.04  no
+         1  203.05260        700  Lactic acid  [2M+Na]+    C6H12NaO6     203.05261  -0.04  no
+         5  203.55430         45  Glucose      [2M+2Na]2+  C12H24Na2O12  203.55429  +0.07  M+1
+      5 of 5 peaks explained within 5 ppm in run.txt, 2 with 13C
+
+      """
+  })
+}
+
+test "an annotation follows the mode and the charge, and counts an adduct's carbon" with scenarios {
+  with_tool(() => {
+    scenarios.write_file("c.csv", "name,formula\nPhosphoric acid,H3PO4\n")
+    scenarios.write_file(
+      "run.txt",
+      "96.9696\n97.9730\n142.9751\n143.979173153\n156.9908\n157.994893296\n",
+    )
+    expect output("--catalog c.csv --peaks run.txt --mode negative --charge 1", ":annotate\n")
+      == """
+        Loaded 6 peaks from run.txt.
+        line   observed  intensity  compound         ion          formula   expected    ppm  13C
+           1   96.96960             Phosphoric acid  [M-H]-       H2O4P     96.96962  -0.20  n/a
+           3  142.97510             Phosphoric acid  [M+HCOO]-    CH4O6P   142.97510  +0.01  yes
+           4  143.97917             Phosphoric acid  [M+HCOO]-    CH4O6P   143.97845  +5.00  M+1
+           5  156.99080             Phosphoric acid  [M+CH3COO]-  C2H6O6P  156.99075  +0.33  no
+        4 of 6 peaks explained within 5 ppm in run.txt, 2 with 13C
+
+        """
+  })
+}
+
+test "one peak is never both an ion and its M+1" with scenarios {
+  with_tool(() => {
+    scenarios.write_file("c.csv", "name,formula\nCaffeine,C8H10N4O2\n")
+    scenarios.write_file("a.txt", "195.5890 10\n")
+    scenarios.write_file("b.txt", "195.5890 10\n195.5890 10\n")
+    scenarios.write_file("d.txt", "196.0910 1300\n")
+    expect output(
+      "--catalog c.csv --charge 1 --ppm 3000",
+      ":load a.txt\n:annotate\n:load b.txt\n:annotate\n:load d.txt\n:annotate\n",
+    ) == """
+      Loaded 1 peak from a.txt.
+      line   observed  intensity  compound  ion     formula     expected       ppm  13C
+         1  195.58900         10  Caffeine  [M+H]+  C8H11N4O2  195.08765  +2569.86  no
+      1 of 1 peak explained within 3000 ppm in a.txt, 0 with 13C
+      Loaded 2 peaks from b.txt.
+      line   observed  intensity  compound  ion     formula     expected       ppm  13C
+         1  195.58900         10  Caffeine  [M+H]+  C8H11N4O2  196.09101  -2560.07  M+1
+         1  195.58900         10  Caffeine  [M+H]+  C8H11N4O2  195.08765  +2569.86  yes
+         2  195.58900         10  Caffeine  [M+H]+  C8H11N4O2  196.09101  -2560.07  M+1
+         2  195.58900         10  Caffeine  [M+H]+  C8H11N4O2  195.08765  +2569.86  yes
+      2 of 2 peaks explained within 3000 ppm in b.txt, 2 with 13C
+      Loaded 1 peak from d.txt.
+      0 of 1 peak explained within 3000 ppm in d.txt, 0 with 13C
+
+      """
+  })
+}
+
+test "annotating needs a peak list, and keeps the pick and the offered list" with scenarios {
+  with_tool(() => {
+    scenarios.write_file("c.csv", "name,formula\nDinitrogen,N2\nArgon,Ar\n")
+    scenarios.write_file("run.txt", "29.0134 5\n40.9697 8\n")
+    options = "--catalog c.csv --charge 1"
+    up_to_load = output(options, "argon\nnitro\n:load run.txt\n")
+    expect up_to_load.ends_with("40.96970  +0.99          8  n/a\n")
+    annotation = """
+      line  observed  intensity  compound    ion     formula  expected    ppm  13C
+         1  29.01340          5  Dinitrogen  [M+H]+  HN2      29.01342  -0.84  n/a
+         2  40.96970          8  Argon       [M+H]+  ArH      40.96966  +0.99  n/a
+      2 of 2 peaks explained within 5 ppm in run.txt, 0 with 13C
+
+      """
+    afterward = output(options, "argon\nnitro\n:load run.txt\n:hits\n1\n").trim_prefix(up_to_load)
+    expect run_command(
+      options,
+      input: ":annotate\nargon\nnitro\n:load run.txt\n:annotate\n:hits\n1\n",
+    )
+      == CommandResult {
+        exit_code: 1,
+        stdout: up_to_load + annotation + afterward,
+        stderr: "adducts: no peak list is loaded\n",
+      }
+  })
+}
+
 // True if the words are the same, or `shown` is `exact` rounded to two or five places. The extra
 // hundredth of a place allows for the program's masses, which are rounded to nine.
 fn is_shown_as(exact: Str, shown: Str) -> Bool {
@@ -453,6 +607,16 @@ test "any commands print what the model does, once there are hits" (steps: Steps
   )
 }
 
+test "any list is annotated as the model does, at any settings" with scenarios {
+  check_against_model([
+    Step.load(each(PeakFile.all)),
+    :ppm(each(shell_model.Tolerance.all)),
+    :mode(each(true, false)),
+    :charge(each(1, 3)),
+    :annotate,
+  ])
+}
+
 test "--help lists the options" with scenarios {
   with_tool(() => {
     expect output(each("--help", "-h", "--ppm 3 --help"), "caffeine\n") == """
@@ -472,8 +636,8 @@ test "--help lists the options" with scenarios {
 test ":help lists every command" with scenarios {
   with_tool(() => {
     expect output("", ":help\n").lines().map(line => line.cut(' ').0) == [
-      "NAME", "NUMBER", ":load", ":unload", ":ppm", ":charge", ":mode", ":ions", ":hits", ":help",
-      ":quit",
+      "NAME", "NUMBER", ":load", ":unload", ":ppm", ":charge", ":mode", ":ions", ":hits",
+      ":annotate", ":help", ":quit",
     ]
   })
 }
@@ -558,6 +722,7 @@ test "Tab completes names and commands" with scenarios {
     press(shell, "trptphn\t", "adducts> Tryptophan")
     press(shell, "\r", "[3M+2NH4]2+")
     press(shell, ":unl\t", "adducts> :unload")
+    press(shell, "\u{3}:an\t", "adducts> :annotate")
   })
 }
 

@@ -49,7 +49,7 @@ fn Piece.in_label(self, sign: Str, count: Int) -> Text {
   if self == :nothing or count == 0 { "" } else { "{sign}{times(count, @label)}" }
 }
 
-pub data Ion { label: Text, atoms: Atoms, mz: F64, charges: Int }
+pub data Ion { label: Text, atoms: Atoms, mz: F64, molecules: Int, charges: Int, has_loss: Bool }
 
 pub fn Ion.m_plus_one(self) -> F64? {
   if @atoms.counts[0] > 0 { @mz + 1.003354835 / F64(@charges) } else { none }
@@ -81,7 +81,9 @@ pub fn ions(compound: Atoms, max_charge: Int, is_positive: Bool) -> List<Ion> {
             label: "[{times(molecules, "M")}{changes}]{times(charges, sign_text)}",
             atoms,
             mz: atoms.mass() / F64(charges) - sign * electron,
+            molecules,
             charges,
+            has_loss: loss != :nothing,
           })
         }
       }

@@ -1,13 +1,14 @@
 // The tables that the shell prints.
 import printf
 import unicode
+import ./annotation { AnnotatedPeak, Explanation }
 import ./catalog { Compound, Matches }
 import ./composition { Composition }
 import ./elements { Mass }
 import ./formula
 import ./ions { Ion }
 import ./isotopes
-import ./peaks { Hit, PeakList, Ppm, Tolerance }
+import ./peaks { Hit, Peak, PeakList, Ppm, Tolerance }
 
 type ShownMass = Decimal(5)
 
@@ -56,12 +57,15 @@ pub fn tolerance_text(tolerance: Tolerance) -> Text {
   "{tolerance.text().without_trailing_zeros()} ppm"
 }
 
+fn error_text(error: Ppm) -> Text {
+  if error > 0 { "+{error}" } else { "{error}" }
+}
+
 fn hit_cells(hit: Hit) -> List<Text> {
   claim result.size == 3 and shows_mass(result[0], hit.peak.mz)
   claim Ppm.read(result[1].trim_prefix("+")) == hit.error
 
-  error = if hit.error > 0 { "+{hit.error}" } else { "{hit.error}" }
-  [mass_text(hit.peak.mz), error, hit.peak.intensity else ""]
+  [mass_text(hit.peak.mz), error_text(hit.error), hit.peak.intensity else ""]
 }
 
 fn hit_row(ion: Ion, hit: Hit, observed: PeakList, tolerance: Tolerance) -> List<Text> {
@@ -110,4 +114,52 @@ pub fn hit_table(expected: [Ion], observed: PeakList, tolerance: Tolerance, sour
   summary = hit_summary(rows.size, tolerance, source)
   if rows.is_empty() { return summary }
   summary + format_hits(rows)
+}
+
+const annotation_header: List<Text> = [
+  "line", "observed", "intensity", "compound", "ion", "formula", "expected", "ppm", "13C",
+]
+
+fn peak_cells(peak: Peak) -> List<Text> {
+  ["{peak.line}", mass_text(peak.mz), peak.intensity else ""]
+}
+
+fn explanation_cells(explanation: Explanation) -> List<Text> {
+  Explanation { compound, ion, found } = explanation
+  [
+    compound,
+    ion.recipe.label(),
+    ion.atoms.hill_formula().write(),
+    mass_text(found.expected),
+    error_text(found.hit.error),
+    found.evidence.label,
+  ]
+}
+
+fn explained_rows(annotated: AnnotatedPeak) -> List<List<Text>> {
+  annotated.explanations.map(
+    explanation => peak_cells(annotated.peak) + explanation_cells(explanation)
+  )
+}
+
+fn annotation_summary(run: [AnnotatedPeak], tolerance: Tolerance, source: Str) -> Text {
+  explained = run.count(annotated => not annotated.explanations.is_empty())
+  with_carbon_13 = run.count(annotated => {
+    annotated.explanations.any(explanation => explanation.found.evidence.has_carbon_13)
+  })
+
+  "{explained.with_commas()} of {run.size.with_noun("peak", "peaks")} explained "
+    + "within {tolerance_text(tolerance)} in {source}, {with_carbon_13.with_commas()} with 13C\n"
+}
+
+fn format_annotation(take rows: List<List<Text>>) -> Text {
+  rows.insert(0, annotation_header)
+  unicode.format_table(rows, [:right, :right, :right, :left, :left, :left, :right, :right, :left])
+}
+
+pub fn annotation_table(run: [AnnotatedPeak], tolerance: Tolerance, source: Str) -> Text {
+  rows = run.flat_map(annotated => explained_rows(annotated))
+  summary = annotation_summary(run, tolerance, source)
+  if rows.is_empty() { return summary }
+  format_annotation(rows) + summary
 }

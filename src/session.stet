@@ -1,6 +1,7 @@
 // The shell's state, and the text that answers each command. It uses no ports.
 import printf
 import unicode
+import ./annotation { AnnotatedPeak }
 import ./catalog { Catalog, Compound }
 import ./composition { Composition }
 import ./ions
@@ -193,6 +194,17 @@ pub fn Session.show_hits(self) -> Text {
   compound = @picked else fail Refusal.no_compound
   if @loaded is none { fail Refusal.no_peaks }
   @report(compound, :hits)
+}
+
+fn Session.annotate(self, observed: PeakList) -> List<AnnotatedPeak> {
+  annotation.annotate(
+    @catalog, @settings.max_charge, @settings.polarity, observed, @settings.tolerance,
+  )
+}
+
+pub fn Session.show_annotation(self) -> Text {
+  loaded = @loaded else fail Refusal.no_peaks
+  report.annotation_table(@annotate(loaded.observed), @settings.tolerance, loaded.name)
 }
 
 type Tables = ions | hits | both

@@ -50,6 +50,7 @@ pub type Step =
   | mode(is_positive: Bool)
   | ions
   | hits
+  | annotate
 
 fn mode_name(is_positive: Bool) -> Str {
   if is_positive { "positive" } else { "negative" }
@@ -68,6 +69,7 @@ pub fn Step.line(self) -> Text {
     :mode(is_positive) => ":mode {mode_name(is_positive)}"
     :ions => ":ions"
     :hits => ":hits"
+    :annotate => ":annotate"
   }
 }
 
@@ -143,6 +145,68 @@ fn hit_rows(ion: model.Ion, file: PeakFile, ppm: F64) -> List<Text> {
   })
 }
 
+data Row { at: Int, compound: Compound, ion: model.Ion, expected: F64, carbon_13: Text }
+
+fn Row.has_carbon_13(self) -> Bool { @carbon_13 == "yes" or @carbon_13 == "M+1" }
+
+// Returns the rows of one peak.
+fn Shell.explain(self, file: PeakFile, at: Int) -> List<Row> {
+  var rows = List<Row>()
+  for compound in Compound.all {
+    for ion in model.ions(compound.atoms, @charge, @is_positive) {
+      hits = file.rows_near(ion.mz, @ppm)
+      if hits.has(at) {
+        rows.push(Row {
+          at,
+          compound,
+          ion,
+          expected: ion.mz,
+          carbon_13: carbon_13(ion, file, at, @ppm),
+        })
+      }
+
+      heavier = ion.m_plus_one() else continue
+      if file.error(at, heavier).abs() <= @ppm and hits.any(other => other != at) {
+        rows.push(Row { at, compound, ion, expected: heavier, carbon_13: "M+1" })
+      }
+    }
+  }
+
+  // So large a compound has every ion.
+  labels = model.ions(Atoms { counts: [9.0; 7] }, @charge, @is_positive).map(ion => ion.label)
+  rows.sorted_by(row => {
+    (
+      not row.has_carbon_13(),
+      (row.ion.molecules, row.ion.charges, row.ion.has_loss),
+      (file.error(at, row.expected).abs() * 100).round(),
+      (
+        labels.find(row.ion.label) else panic("it should be listed"),
+        Int(row.compound),
+        row.carbon_13 == "M+1",
+      ),
+    )
+  })
+}
+
+fn Shell.print_annotation(edit self, file: PeakFile) {
+  by_peak = file.rows().map(at => @explain(file, at)).filter(rows => rows.size > 0)
+  if by_peak.size > 0 {
+    @printed.push("line observed intensity compound ion formula expected ppm 13C")
+  }
+
+  for Row { at, compound, ion, expected, carbon_13: mark } in by_peak.flat_map(rows => rows) {
+    @printed.push(
+      "{at + 1} {file.positions[at]} {at} {compound.name} {ion.label} {ion.atoms.hill_formula()} "
+        + "{expected} {file.error(at, expected)} {mark}"
+    )
+  }
+
+  @printed.push(
+    "{by_peak.size} of {file.positions.size} peaks explained within {@ppm} ppm in {file.name}, "
+      + "{by_peak.count(rows => rows.any(row => row.has_carbon_13()))} with 13C"
+  )
+}
+
 pub fn Shell.run(edit self, step: Step) {
   match step {
     :pick(compound) => {
@@ -196,5 +260,6 @@ pub fn Shell.run(edit self, step: Step) {
     } else {
       @print_tables(false, true)
     }
+    :annotate => if @loaded is some(file) { @print_annotation(file) } else { @refusals += 1 }
   }
 }

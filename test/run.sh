@@ -47,3 +47,17 @@ expect_line '^1  Dioxygen  O2$'
 tr '\n' '\r' < large.txt > mac.txt
 "$PROGRAM" --peaks mac.txt < /dev/null > out
 expect_line '^Loaded 1,000,000 peaks '
+
+# 5,000 compounds against 20,000 peaks, which are the [M+H]+ and the M+1 of each, twice over.
+awk 'BEGIN {
+  print "name,formula" > "many.csv"
+  for (i = 0; i < 5000; i++) {
+    c = 5 + i % 25; h = 8 + int(i / 25) % 20; o = 1 + int(i / 500)
+    print "Compound " i ",C" c "H" h "NO" o > "many.csv"
+    mz = 12 * c + 1.007825 * h + 14.003074 + 15.994915 * o + 1.007276
+    printf "%.4f\n%.4f\n%.4f\n%.4f\n", mz, mz + 1.003355, mz, mz + 1.003355 > "many.txt"
+  }
+}'
+echo :annotate | timeout 60 "$PROGRAM" --catalog many.csv --peaks many.txt > out
+expect_line '^20000 .* Compound 4999  *\[M+H\]+  *C29H28NO10 .* M+1$'
+expect_line '^20,000 of 20,000 peaks explained within 5 ppm in many.txt, 20,000 with 13C$'
