@@ -13,25 +13,36 @@ pub table Evidence | label: Str | has_carbon_13: Bool {
 // A peak that an ion explains. `expected` is the ion's m/z, or its M+1's.
 pub data Match { expected: Mz, hit: Hit, evidence: Evidence }
 
-// Returns the evidence for a peak that's a hit for the ion.
-pub fn evidence(ion: Ion, peak: Peak, observed: PeakList, tolerance: Tolerance) -> Evidence {
-  claim match ion.m_plus_one() {
-    none => result == :no_carbon
-    some(heavier) => result
-      == if observed.is_other_within(peak, heavier, tolerance) { :confirmed } else { :unconfirmed }
+// Returns the evidence for a peak that's a hit for an ion whose M+1 is `heavier`.
+fn evidence(heavier: Mz?, peak: Peak, observed: PeakList, tolerance: Tolerance) -> Evidence {
+  mz = heavier else return :no_carbon
+  if observed.has_other_hit(peak, mz, tolerance) { :confirmed } else { :unconfirmed }
+}
+
+// Returns the hits of the ion itself, each with its evidence.
+pub fn hits(ion: Ion, observed: PeakList, tolerance: Tolerance) -> List<Match> {
+  claim result.map(found => found.hit) == observed.hits(ion.mz, tolerance)
+  claim every found in result {
+    found.expected == ion.mz
+      and found.evidence == match ion.m_plus_one() {
+        none => :no_carbon
+        some(heavier) if observed.is_other_within(found.hit.peak, heavier, tolerance) => :confirmed
+        else => :unconfirmed
+      }
   }
 
-  heavier = ion.m_plus_one() else return :no_carbon
-  if observed.has_other_hit(peak, heavier, tolerance) { :confirmed } else { :unconfirmed }
+  own = observed.hits(ion.mz, tolerance)
+  if own.is_empty() { return [] }  // Most ions have none, and their M+1 needn't be worked out.
+
+  heavier = ion.m_plus_one()
+  own.map(hit => {
+    Match { expected: ion.mz, hit, evidence: evidence(heavier, hit.peak, observed, tolerance) }
+  })
 }
 
 // Returns the ion's hits, and then those of its M+1 for which another peak is the ion itself.
 pub fn matches(ion: Ion, observed: PeakList, tolerance: Tolerance) -> List<Match> {
-  own = observed.hits(ion.mz, tolerance).map(hit => {
-    Match { expected: ion.mz, hit, evidence: evidence(ion, hit.peak, observed, tolerance) }
-  })
-
-  // Most ions have no hit, and so can have no M+1.
+  own = hits(ion, observed, tolerance)
   if own.is_empty() { return own }
   heavier = ion.m_plus_one() else return own
   own

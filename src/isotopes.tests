@@ -13,9 +13,8 @@ fn ion_of(compound: Str, label: Str) -> Ion {
 
 // Returns the evidence for the peak on the first line.
 fn first_evidence(ion: Ion, peak_text: Str, tolerance: Tolerance = 5) -> Evidence {
-  observed = peak_file.parse(peak_text)
-  first = observed.peaks.first_where(peak => peak.line == 1) else panic("it should have a peak")
-  evidence(ion, first, observed, tolerance)
+  found = hits(ion, peak_file.parse(peak_text), tolerance)
+  found.first_where(each => each.hit.peak.line == 1)?.evidence else panic("it should be a hit")
 }
 
 test "the spacing tells an ion from its doubly charged twin" {

@@ -7,8 +7,8 @@ import ./composition { Composition }
 import ./elements { Mass }
 import ./formula
 import ./ions { Ion }
-import ./isotopes
-import ./peaks { Hit, Peak, PeakList, Ppm, Tolerance }
+import ./isotopes { Match }
+import ./peaks { Peak, PeakList, Ppm, Tolerance }
 
 type ShownMass = Decimal(5)
 
@@ -61,22 +61,19 @@ fn error_text(error: Ppm) -> Text {
   if error > 0 { "+{error}" } else { "{error}" }
 }
 
-fn hit_cells(hit: Hit) -> List<Text> {
-  claim result.size == 3 and shows_mass(result[0], hit.peak.mz)
-  claim Ppm.read(result[1].trim_prefix("+")) == hit.error
+fn hit_cells(found: Match) -> List<Text> {
+  claim result.size == 4 and shows_mass(result[0], found.hit.peak.mz)
+  claim Ppm.read(result[1].trim_prefix("+")) == found.hit.error
+  claim result[3] == found.evidence.label
 
-  [mass_text(hit.peak.mz), error_text(hit.error), hit.peak.intensity else ""]
-}
-
-fn hit_row(ion: Ion, hit: Hit, observed: PeakList, tolerance: Tolerance) -> List<Text> {
-  evidence = isotopes.evidence(ion, hit.peak, observed, tolerance)
-  ion_cells(ion) + hit_cells(hit) + [Text(evidence.label)]
+  hit = found.hit
+  [mass_text(hit.peak.mz), error_text(hit.error), hit.peak.intensity else "", found.evidence.label]
 }
 
 // There's a row for each pair of an ion and a peak, since either may match several of the other.
 fn hit_rows(expected: [Ion], observed: PeakList, tolerance: Tolerance) -> List<List<Text>> {
   claim result == expected.flat_map(ion => {
-    observed.hits(ion.mz, tolerance).map(hit => hit_row(ion, hit, observed, tolerance))
+    isotopes.hits(ion, observed, tolerance).map(found => ion_cells(ion) + hit_cells(found))
   })
 
   // There are as many rows as there are pairs within the tolerance.
@@ -86,8 +83,8 @@ fn hit_rows(expected: [Ion], observed: PeakList, tolerance: Tolerance) -> List<L
 
   var rows = List<List<Text>>()
   for ion in expected {
-    for hit in observed.hits(ion.mz, tolerance) {
-      rows.push(hit_row(ion, hit, observed, tolerance))
+    for found in isotopes.hits(ion, observed, tolerance) {
+      rows.push(ion_cells(ion) + hit_cells(found))
     }
   }
 
