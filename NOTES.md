@@ -54,3 +54,5 @@ None.
 - Counts in replies have commas, as in `20,000 peaks`. Line numbers don't.
 - A saved file is UTF-8 with no byte-order mark, and its lines end in LF.
 - A folder or a link at `:save`'s FILE counts as existing, even if the link leads nowhere.
+- If the disk fails only once the whole saved file has its name, the line is refused but the file
+  stays. Removing it could remove a file that another program has just put there.

@@ -12,6 +12,7 @@ pub table Verb | operand: Str        | summary: Str {
   ions         | ""                  | "list the compound's expected ions"
   hits         | ""                  | "list the peaks that match those ions"
   annotate     | ""                  | "match the peaks against the whole catalog"
+  save         | "FILE"              | "write that annotation to a new CSV file"
   help         | ""                  | "show this help"
   quit         | ""                  | "leave, as Ctrl-D does"
 }
@@ -27,6 +28,7 @@ pub type Command =
   | ions
   | hits
   | annotate
+  | save(Text)
   | help
   | quit
 
@@ -66,6 +68,7 @@ fn Verb.with_operand(self, operand: Str) -> Command? {
     :ions => :ions
     :hits => :hits
     :annotate => :annotate
+    :save => :save(operand)
     :help => :help
     :quit => :quit
   }

@@ -65,6 +65,13 @@ fn load_peaks(edit shell: Session, path: Path) -> Text {
   shell.load("{path}", observed)
 }
 
+fn save_annotation(shell: Session, path: Path) -> Text {
+  saved = shell.annotation_csv()
+  io.save_new(path, saved.text) catch e { fail mistake("{e.unquoted()}") }
+  name = printf.replace_control_chars("{path}")
+  "Saved {saved.row_count.with_noun("row", "rows")} to {name}.\n"
+}
+
 // Whoever types at the prompt is the person running the shell, so they may name any of their files.
 fn typed_path(name: Str) -> Path { system.any_path(name) }
 
@@ -89,6 +96,7 @@ fn answer(edit shell: Session, line: Str) -> Text? {
     :ions => shell.show_ions()
     :hits => shell.show_hits()
     :annotate => shell.show_annotation()
+    :save(name) => save_annotation(shell, typed_path(name))
     :help => commands.help()
     :quit => none
   }
@@ -183,6 +191,9 @@ fn run_command_line() -> u8 {
 fn main() -> u8 {
   // Console can't report that output was lost, so nothing is printed with it.
   claim Console.print never called and Console.line never called
+
+  // Nothing is written but new files, so no file of mine can change.
+  claim never uses files except [files.read, io.save_new]
 
   run_command_line() catch e {
     // The reader has all that it wants, as after `| head`. Shells use 141 for that.

@@ -1,4 +1,5 @@
 // These tests run the real main on a simulated machine.
+import csv
 import extra/tui
 import server/scenarios { CommandResult, HostProcess, becomes_true, run_command, start_command }
 import ./shell_model { PeakFile, Shell, Step }
@@ -560,6 +561,131 @@ test "annotating needs a peak list, and keeps the pick and the offered list" wit
   })
 }
 
+fn with_run(scene: fn()) {
+  with_tool(() => {
+    scenarios.write_file("c.csv", "name,formula\n\"1,3,7-Trimethylxanthine\",C8H10N4O2\n")
+    scenarios.write_file("run.txt", "195.0877 15000\n196.0910 1300\n100.5000 80\n")
+    scene()
+  })
+}
+
+const run_options = "--catalog c.csv --peaks run.txt"
+const run_loaded = "Loaded 3 peaks from run.txt.\n"
+
+fn disk_files() -> Map<Text, List<u8>> { scenarios.main_host().edit_disk(disk => disk.files) }
+
+test "a saved file has every peak, for the settings as they are now" with scenarios {
+  with_run(() => {
+    input = ":save out.csv\n:load run.txt\n:save out.csv\n:charge 1\n:save my run.csv\n"
+    expect run_command("--catalog c.csv", input: input) == CommandResult {
+      exit_code: 1,
+      stdout: run_loaded
+        + "Saved 4 rows to out.csv.\nThe highest charge is 1.\nSaved 3 rows to my run.csv.\n",
+      stderr: "adducts: no peak list is loaded\n",
+    }
+
+    saved = """
+      line,observed,intensity,compound,ion,formula,expected,ppm,13C
+      3,100.50000,80,,,,,,
+      1,195.08770,15000,"1,3,7-Trimethylxanthine",[M+H]+,C8H11N4O2,195.08765,+0.25,yes
+      1,195.08770,15000,"1,3,7-Trimethylxanthine",[2M+2H]2+,C16H22N8O4,195.08765,+0.25,no
+      2,196.09100,1300,"1,3,7-Trimethylxanthine",[M+H]+,C8H11N4O2,196.09101,-0.03,M+1
+
+      """
+    expect scenarios.read_file("out.csv") == saved
+    expect scenarios.read_file("my run.csv")?.lines().map(line => Text(line))
+      == saved.lines().filter(line => not line.contains("[2M")).map(line => Text(line))
+  })
+}
+
+test "one row and no rows can be saved" with scenarios {
+  with_tool(() => {
+    (peak_text, count, rows) = each(("7", "1 row", "1,7.00000,,,,,,,\n"), ("", "0 rows", ""))
+    scenarios.write_file("run.txt", peak_text)
+    expect output("--peaks run.txt", ":save out.csv\n").ends_with("\nSaved {count} to out.csv.\n")
+    expect scenarios.read_file("out.csv")
+      == "line,observed,intensity,compound,ion,formula,expected,ppm,13C\n{rows}"
+  })
+}
+
+test "a saved name reads back whole" {
+  name = each("a,b", "5\" b", "\"a\", \"b\"", "(-)-Menthol", "-a", "=a", "a\tb", "Σ;'", "007")
+  var shell = shell_with("name,formula\n\"{name.replace("\"", "\"\"")}\",Ar\n")
+  _ = shell.load("run", peak_file.parse("40.9697"))
+  expect csv.rows(shell.annotation_csv().text, ',').map(row => row[3]) == ["compound", name]
+}
+
+test "saving never changes a file that exists" with scenarios {
+  with_run(() => {
+    _ = output(run_options, ":save out.csv\n")
+    before = disk_files()
+    input = ":save out.csv\n:save run.txt\n:save c.csv\n:load run.txt\n:annotate\n"
+    finished = run_command(run_options, input: input)
+    expect finished.exit_code == 1 and disk_files() == before
+    expect finished.stderr.lines().map(line => Text(line))
+      == ["out.csv", "run.txt", "c.csv"].map(name => "adducts: {name}: it already exists")
+    expect finished.stdout == run_loaded + run_loaded + """
+      line   observed  intensity  compound                 ion        formula      expected    ppm  13C
+         1  195.08770      15000  1,3,7-Trimethylxanthine  [M+H]+     C8H11N4O2   195.08765  +0.25  yes
+         1  195.08770      15000  1,3,7-Trimethylxanthine  [2M+2H]2+  C16H22N8O4  195.08765  +0.25  no
+         2  196.09100       1300  1,3,7-Trimethylxanthine  [M+H]+     C8H11N4O2   196.09101  -0.03  M+1
+      2 of 3 peaks explained within 5 ppm in run.txt, 2 with 13C
+
+      """
+  })
+}
+
+test "a save that fails is refused, leaves no file, and the shell goes on" with scenarios {
+  with_run(() => {
+    (name, free_bytes) = each(("out.csv", 0), ("out.csv", 100), ("none/out.csv", 1_000_000))
+    scenarios.main_host().edit_disk(disk => { disk.free_bytes = free_bytes })
+    before = disk_files()
+    finished = run_command(run_options, input: ":save {name}\n:unload\n")
+    expect finished.exit_code == 1 and finished.stderr.starts_with("adducts: {name}: ")
+    expect finished.stdout == run_loaded + "Unloaded run.txt.\n" and disk_files() == before
+  })
+}
+
+test "a file that exists is called so, even on a full disk" with scenarios {
+  with_run(() => {
+    scenarios.main_host().edit_disk(disk => { disk.free_bytes = 0 })
+    expect run_command(run_options, input: ":save c.csv\n").stderr.contains("exists")
+  })
+}
+
+test "whichever step of a save fails, no partial file is left" with scenarios {
+  with_run(() => {
+    _ = output(run_options, ":save whole.csv\n")
+    before = disk_files()
+    var after = copy before
+    after["out.csv"] = before["whole.csv"]
+
+    step = each(0..8)
+    scenarios.main_host().edit_disk(disk => { disk.failing_changes = [step] })
+    finished = run_command(run_options, input: ":save out.csv\n")
+
+    // The last step syncs the folder, when the whole file already has its name.
+    last_step = 4
+    expect finished.exit_code == if step <= last_step { 1 } else { 0 }
+    expect disk_files() == if step < last_step { before } else { after }
+  })
+}
+
+test "a kill or a power loss leaves the whole file or none" with scenarios {
+  with_run(() => scenarios.check_all_or_nothing(run_options, input: ":save out.csv\n"))
+}
+
+test "of two shells that save to one name, the later is refused" with scenarios {
+  with_run(() => {
+    scenarios.check_concurrent(
+      run_options,
+      "{run_options} --charge 1",
+      first_input: ":save out.csv\n",
+      second_input: ":save out.csv\n",
+    )
+  })
+}
+
 // True if the words are the same, or `shown` is `exact` rounded to two or five places. The extra
 // hundredth of a place allows for the program's masses, which are rounded to nine.
 fn is_shown_as(exact: Str, shown: Str) -> Bool {
@@ -637,7 +763,7 @@ test ":help lists every command" with scenarios {
   with_tool(() => {
     expect output("", ":help\n").lines().map(line => line.cut(' ').0) == [
       "NAME", "NUMBER", ":load", ":unload", ":ppm", ":charge", ":mode", ":ions", ":hits",
-      ":annotate", ":help", ":quit",
+      ":annotate", ":save", ":help", ":quit",
     ]
   })
 }
@@ -723,6 +849,7 @@ test "Tab completes names and commands" with scenarios {
     press(shell, "\r", "[3M+2NH4]2+")
     press(shell, ":unl\t", "adducts> :unload")
     press(shell, "\u{3}:an\t", "adducts> :annotate")
+    press(shell, "\u{3}:s\t", "adducts> :save")
   })
 }
 

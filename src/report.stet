@@ -1,4 +1,5 @@
-// The tables that the shell prints.
+// The tables that the shell prints or saves.
+import csv
 import printf
 import unicode
 import ./annotation { AnnotatedPeak, Explanation }
@@ -159,4 +160,22 @@ pub fn annotation_table(run: [AnnotatedPeak], tolerance: Tolerance, source: Str)
   summary = annotation_summary(run, tolerance, source)
   if rows.is_empty() { return summary }
   format_annotation(rows) + summary
+}
+
+// The header isn't counted.
+pub data CsvFile { text: Text, row_count: Size }
+
+fn saved_rows(annotated: AnnotatedPeak) -> List<List<Text>> {
+  if not annotated.explanations.is_empty() { return explained_rows(annotated) }
+  [peak_cells(annotated.peak) + ["", "", "", "", "", ""]]
+}
+
+pub fn annotation_csv(run: [AnnotatedPeak]) -> CsvFile {
+  rows = run.flat_map(annotated => saved_rows(annotated))
+
+  // The cells aren't marked for a spreadsheet, since names have to read back as they are.
+  var text = ""
+  csv.add_exact_row(edit text, annotation_header, ',', :lf)
+  for row in rows { csv.add_exact_row(edit text, row, ',', :lf) }
+  CsvFile { text, row_count: rows.size }
 }

@@ -207,6 +207,11 @@ pub fn Session.show_annotation(self) -> Text {
   report.annotation_table(@annotate(loaded.observed), @settings.tolerance, loaded.name)
 }
 
+pub fn Session.annotation_csv(self) -> report.CsvFile {
+  loaded = @loaded else fail Refusal.no_peaks
+  report.annotation_csv(@annotate(loaded.observed))
+}
+
 type Tables = ions | hits | both
 
 // The hits come last, so that they stay on the screen. They're left out if no peaks are loaded.

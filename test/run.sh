@@ -61,3 +61,24 @@ awk 'BEGIN {
 echo :annotate | timeout 60 "$PROGRAM" --catalog many.csv --peaks many.txt > out
 expect_line '^20000 .* Compound 4999  *\[M+H\]+  *C29H28NO10 .* M+1$'
 expect_line '^20,000 of 20,000 peaks explained within 5 ppm in many.txt, 20,000 with 13C$'
+
+# The saved file has the same rows, since every peak is explained.
+sed '1d;$d' out | wc -l > shown
+echo ':save saved.csv' | timeout 60 "$PROGRAM" --catalog many.csv --peaks many.txt > out
+wc -l < saved.csv | cmp - shown
+
+# Nothing that exists is written to or through, and a write that fails partway leaves nothing.
+mkdir place place/folder
+echo mine > place/file
+ln -s file place/link
+ln -s nowhere place/dangling
+mkfifo place/pipe
+ls -lAR place > before
+for name in folder file link dangling pipe; do
+  echo ":save place/$name" | "$PROGRAM" --peaks run.txt > out 2>&1 && { echo "saved $name"; exit 1; }
+  expect_line 'exists'
+done
+
+(ulimit -f 1; echo ':save place/new.csv' | "$PROGRAM" --peaks many.txt > out 2>&1) && exit 1
+expect_line '^adducts: place/new.csv: .*too large'
+ls -lAR place | cmp - before
