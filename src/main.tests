@@ -718,6 +718,14 @@ fn check_against_model(steps: [Step]) {
     expect printed.size == modeled.printed.size
     expect finished.stderr.lines().size == modeled.refusals
     expect finished.exit_code == if modeled.refusals > 0 { 1 } else { 0 }
+
+    saved = scenarios.read_file("saved")
+    expect (saved is none) == (modeled.saved is none)
+    if saved is some(text) and modeled.saved is some(rows) {
+      written = csv.rows(text, ',')
+      expect written.size == 1 + rows.size and written.all(cells => cells.size == 9)
+      for at, row in rows { expect is_same_line(row, written[1 + at].join(" ")) }
+    }
   })
 }
 
@@ -733,13 +741,14 @@ test "any commands print what the model does, once there are hits" (steps: Steps
   )
 }
 
-test "any list is annotated as the model does, at any settings" with scenarios {
+test "any list is annotated and saved as the model does, at any settings" with scenarios {
   check_against_model([
     Step.load(each(PeakFile.all)),
     :ppm(each(shell_model.Tolerance.all)),
     :mode(each(true, false)),
     :charge(each(1, 3)),
     :annotate,
+    :save,
   ])
 }
 

@@ -51,6 +51,7 @@ pub type Step =
   | ions
   | hits
   | annotate
+  | save
 
 fn mode_name(is_positive: Bool) -> Str {
   if is_positive { "positive" } else { "negative" }
@@ -70,6 +71,7 @@ pub fn Step.line(self) -> Text {
     :ions => ":ions"
     :hits => ":hits"
     :annotate => ":annotate"
+    :save => ":save saved"
   }
 }
 
@@ -95,7 +97,8 @@ pub data Shell {
   ppm: F64 = 5.0,
   charge: Int = 2,
   is_positive: Bool = true,
-  printed: List<Text> = [],  // Its numbers aren't rounded, and its columns aren't lined up.
+  printed: List<Text> = [],   // Its numbers aren't rounded, and its columns aren't lined up.
+  saved: List<Text>? = none,  // It has the saved file's rows, written as the printed ones are.
   refusals: Int = 0,
 }
 
@@ -149,6 +152,13 @@ data Row { at: Int, compound: Compound, ion: model.Ion, expected: F64, carbon_13
 
 fn Row.has_carbon_13(self) -> Bool { @carbon_13 == "yes" or @carbon_13 == "M+1" }
 
+fn PeakFile.peak_text(self, at: Int) -> Text { "{at + 1} {@positions[at]} {at}" }
+
+fn Row.text(self, file: PeakFile) -> Text {
+  "{file.peak_text(@at)} {@compound.name} {@ion.label} {@ion.atoms.hill_formula()} {@expected} "
+    + "{file.error(@at, @expected)} {@carbon_13}"
+}
+
 // Returns the rows of one peak.
 fn Shell.explain(self, file: PeakFile, at: Int) -> List<Row> {
   var rows = List<Row>()
@@ -194,17 +204,21 @@ fn Shell.print_annotation(edit self, file: PeakFile) {
     @printed.push("line observed intensity compound ion formula expected ppm 13C")
   }
 
-  for Row { at, compound, ion, expected, carbon_13: mark } in by_peak.flat_map(rows => rows) {
-    @printed.push(
-      "{at + 1} {file.positions[at]} {at} {compound.name} {ion.label} {ion.atoms.hill_formula()} "
-        + "{expected} {file.error(at, expected)} {mark}"
-    )
-  }
-
+  for row in by_peak.flat_map(rows => rows) { @printed.push(row.text(file)) }
   @printed.push(
     "{by_peak.size} of {file.positions.size} peaks explained within {@ppm} ppm in {file.name}, "
       + "{by_peak.count(rows => rows.any(row => row.has_carbon_13()))} with 13C"
   )
+}
+
+fn Shell.save(edit self, file: PeakFile) {
+  saved = file.rows().flat_map(at => {
+    rows = @explain(file, at).map(row => row.text(file))
+    if rows.is_empty() { [file.peak_text(at)] } else { rows }
+  })
+
+  @printed.push("Saved {saved.size.with_noun("row", "rows")} to saved.")
+  @saved = saved
 }
 
 pub fn Shell.run(edit self, step: Step) {
@@ -261,5 +275,6 @@ pub fn Shell.run(edit self, step: Step) {
       @print_tables(false, true)
     }
     :annotate => if @loaded is some(file) { @print_annotation(file) } else { @refusals += 1 }
+    :save => if @saved is none and @loaded is some(file) { @save(file) } else { @refusals += 1 }
   }
 }
