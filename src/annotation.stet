@@ -12,12 +12,24 @@ pub data Explanation { compound: Text, ion: Frozen<Ion>, found: Match }
 // The best explanation is first, and an unexplained peak has none.
 pub data AnnotatedPeak { peak: Peak, explanations: List<Explanation> }
 
+spec fn Explanation.is_backed(self, observed: PeakList, tolerance: Tolerance) -> Bool {
+  @found.evidence is not :confirmed | :m_plus_one
+    or isotopes.is_in_pair(@found.hit.peak, @ion.value, observed, tolerance)
+}
+
 fn explain_by_ion(
   compound: Compound,
   ion: Ion,
   observed: PeakList,
   tolerance: Tolerance,
 ) -> List<Explanation> {
+  claim result.map(explanation => explanation.found) == isotopes.matches(ion, observed, tolerance)
+  claim every explanation in result {
+    explanation.compound == compound.name
+      and explanation.ion.value == ion
+      and explanation.is_backed(observed, tolerance)
+  }
+
   matches = isotopes.matches(ion, observed, tolerance)
   if matches.is_empty() { return [] }
 
@@ -33,6 +45,14 @@ fn explain(
   observed: PeakList,
   tolerance: Tolerance,
 ) -> List<Explanation> {
+  // Each compound is matched by the ions that picking it would list.
+  claim result == compounds.all().flat_map(compound => {
+    ions.expected(Composition.of(compound.formula), max_charge, polarity)
+      .flat_map(ion => explain_by_ion(compound, ion, observed, tolerance))
+  })
+
+  claim every explanation in result { explanation.is_backed(observed, tolerance) }
+
   compounds.all().flat_map(compound => {
     ions.expected(Composition.of(compound.formula), max_charge, polarity)
       .flat_map(ion => explain_by_ion(compound, ion, observed, tolerance))
@@ -60,13 +80,31 @@ pub fn annotate(
   observed: PeakList,
   tolerance: Tolerance,
 ) -> List<AnnotatedPeak> {
+  claim result.map(annotated => annotated.peak) == observed.peaks
+
+  // Each peak has all of its own explanations, and no others.
+  claim every annotated in result {
+    is_permutation(
+      annotated.explanations,
+      explain(compounds, max_charge, polarity, observed, tolerance)
+        .filter(explanation => explanation.found.hit.peak == annotated.peak),
+    )
+  }
+
+  // I'm never shown yes or M+1 without two different peaks, of the ion and of its M+1.
+  claim every annotated in result {
+    every explanation in annotated.explanations {
+      explanation.found.hit.peak == annotated.peak and explanation.is_backed(observed, tolerance)
+    }
+  }
+
   var places = Map<Recipe, Size>()
   for place, recipe in recipes.up_to(max_charge, polarity) { places[recipe] = place }
 
-  by_line = explain(compounds, max_charge, polarity, observed, tolerance)
-    .group_by(explanation => explanation.found.hit.peak.line)
+  by_peak = explain(compounds, max_charge, polarity, observed, tolerance)
+    .group_by(explanation => explanation.found.hit.peak)
   observed.peaks.map(peak => {
-    explanations = by_line.get(peak.line) else return AnnotatedPeak { peak, explanations: [] }
+    explanations = by_peak.get(peak) else return AnnotatedPeak { peak, explanations: [] }
 
     // The sort is stable, so equal ranks stay in the order that `explain` gives.
     AnnotatedPeak { peak, explanations: explanations.sorted_by(each => each.rank(places)) }

@@ -11,6 +11,7 @@ const carbon_13_excess: Mass = 1.003354835
 
 pub type Ion { pub readonly recipe: Recipe, pub readonly atoms: Composition, pub readonly mz: Mz }
   claim every element: Element { @atoms.count(element) >= 0 }
+  claim recipes.net_charge(@recipe.changes) != 0
 
 pub spec fn gained(changes: [Change], element: Element) -> Int {
   changes.sum(change => change.count * change.group.atoms.count(element))

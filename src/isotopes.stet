@@ -40,13 +40,48 @@ pub fn hits(ion: Ion, observed: PeakList, tolerance: Tolerance) -> List<Match> {
   })
 }
 
-// Returns the ion's hits, and then those of its M+1 for which another peak is the ion itself.
+// True if the peak is one of two, on different lines, that are within the tolerance of the ion and
+// of its M+1.
+pub spec fn is_in_pair(peak: Peak, ion: Ion, observed: PeakList, tolerance: Tolerance) -> Bool {
+  heavier = ion.m_plus_one() else return false
+  observed.peaks.has(peak)
+    and ((peaks.is_within(peak.mz, ion.mz, tolerance)
+        and observed.is_other_within(peak, heavier, tolerance))
+      or (peaks.is_within(peak.mz, heavier, tolerance)
+        and observed.is_other_within(peak, ion.mz, tolerance)))
+}
+
+// Returns the hits of the ion's M+1 for which another peak is the ion itself.
+fn m_plus_one_hits(ion: Ion, observed: PeakList, tolerance: Tolerance) -> List<Match> {
+  claim every found in result {
+    found.evidence == :m_plus_one and found.expected == ion.m_plus_one()
+  }
+
+  claim result.map(found => found.hit) == match ion.m_plus_one() {
+    none => []
+    some(heavier) => observed.hits(heavier, tolerance)
+      .filter(hit => observed.is_other_within(hit.peak, ion.mz, tolerance))
+  }
+
+  heavier = ion.m_plus_one() else return []
+  observed.hits(heavier, tolerance)
+    .filter(hit => observed.has_other_hit(hit.peak, ion.mz, tolerance))
+    .map(hit => Match { expected: heavier, hit, evidence: :m_plus_one })
+}
+
 pub fn matches(ion: Ion, observed: PeakList, tolerance: Tolerance) -> List<Match> {
+  claim result == hits(ion, observed, tolerance) + m_plus_one_hits(ion, observed, tolerance)
+
+  // One peak alone never passes for carbon-13.
+  claim every found in result {
+    if found.evidence is :confirmed | :m_plus_one {
+      is_in_pair(found.hit.peak, ion, observed, tolerance)
+    }
+  }
+
   own = hits(ion, observed, tolerance)
+
+  // Most ions have no hit, and so can have no M+1.
   if own.is_empty() { return own }
-  heavier = ion.m_plus_one() else return own
-  own
-    + observed.hits(heavier, tolerance)
-      .filter(hit => observed.has_other_hit(hit.peak, ion.mz, tolerance))
-      .map(hit => Match { expected: heavier, hit, evidence: :m_plus_one })
+  own + m_plus_one_hits(ion, observed, tolerance)
 }

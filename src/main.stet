@@ -66,6 +66,13 @@ fn load_peaks(edit shell: Session, path: Path) -> Text {
 }
 
 fn save_annotation(shell: Session, path: Path) -> Text {
+  claim before io.save_new(target, contents, _) {
+    target.display() == path.display() and contents == shell.annotation_csv().text.bytes
+  }
+
+  // I'm only told that it's saved if it is.
+  claim if succeeds { io.save_new returned _ }
+
   saved = shell.annotation_csv()
   io.save_new(path, saved.text) catch e { fail mistake("{e.unquoted()}") }
   name = printf.replace_control_chars("{path}")

@@ -206,6 +206,7 @@ fn read_peaks(body: Str) -> List<Peak> {
     spec rows = lines[..at].filter(is_row)
 
     invariant are_peaks_of(found, rows)
+    invariant are_by_line(found) and every peak in found { peak.line <= line_number }
     invariant every done in 0..at { not is_hidden_peak(lines, done) }
     invariant (layout is none) == (rows.size == 0)
     invariant if layout is some(known) { Layout.of(rows[0]) returns first and first == known }

@@ -119,10 +119,18 @@ const annotation_header: List<Text> = [
 ]
 
 fn peak_cells(peak: Peak) -> List<Text> {
+  claim result.size == 3 and result[0] == "{peak.line}" and shows_mass(result[1], peak.mz)
+
   ["{peak.line}", mass_text(peak.mz), peak.intensity else ""]
 }
 
 fn explanation_cells(explanation: Explanation) -> List<Text> {
+  claim result.size == 6 and result[0] == explanation.compound
+  claim formula.parse(result[2]) == explanation.ion.atoms.hill_formula()
+  claim shows_mass(result[3], explanation.found.expected)
+  claim Ppm.read(result[4].trim_prefix("+")) == explanation.found.hit.error
+  claim result[5] == explanation.found.evidence.label
+
   Explanation { compound, ion, found } = explanation
   [
     compound,
@@ -135,6 +143,11 @@ fn explanation_cells(explanation: Explanation) -> List<Text> {
 }
 
 fn explained_rows(annotated: AnnotatedPeak) -> List<List<Text>> {
+  claim result.size == annotated.explanations.size
+    and every at, explanation in annotated.explanations {
+      result[at] == peak_cells(annotated.peak) + explanation_cells(explanation)
+    }
+
   annotated.explanations.map(
     explanation => peak_cells(annotated.peak) + explanation_cells(explanation)
   )
@@ -156,6 +169,12 @@ fn format_annotation(take rows: List<List<Text>>) -> Text {
 }
 
 pub fn annotation_table(run: [AnnotatedPeak], tolerance: Tolerance, source: Str) -> Text {
+  claim if run.flat_map(annotated => explained_rows(annotated)) returns rows {
+    result
+      == (if rows.size > 0 { format_annotation(rows) } else { "" })
+        + annotation_summary(run, tolerance, source)
+  }
+
   rows = run.flat_map(annotated => explained_rows(annotated))
   summary = annotation_summary(run, tolerance, source)
   if rows.is_empty() { return summary }
@@ -166,11 +185,23 @@ pub fn annotation_table(run: [AnnotatedPeak], tolerance: Tolerance, source: Str)
 pub data CsvFile { text: Text, row_count: Size }
 
 fn saved_rows(annotated: AnnotatedPeak) -> List<List<Text>> {
+  // No peak is left out, even if nothing explains it.
+  claim result.size == max(annotated.explanations.size, 1)
+  claim every row in result { row.size == 9 and row[..3] == peak_cells(annotated.peak) }
+  claim if annotated.explanations.size > 0 { result == explained_rows(annotated) }
+
   if not annotated.explanations.is_empty() { return explained_rows(annotated) }
   [peak_cells(annotated.peak) + ["", "", "", "", "", ""]]
 }
 
+spec fn csv_line(cells: [Text]) -> [u8] { csv.format_row(cells, cells.size, ',') + "\n".bytes }
+
 pub fn annotation_csv(run: [AnnotatedPeak]) -> CsvFile {
+  claim if run.flat_map(annotated => saved_rows(annotated)) returns rows {
+    result.row_count == rows.size
+      and result.text.bytes == csv_line(annotation_header) + rows.flat_map(row => csv_line(row))
+  }
+
   rows = run.flat_map(annotated => saved_rows(annotated))
 
   // The cells aren't marked for a spreadsheet, since names have to read back as they are.

@@ -203,11 +203,21 @@ fn Session.annotate(self, observed: PeakList) -> List<AnnotatedPeak> {
 }
 
 pub fn Session.show_annotation(self) -> Text {
+  claim succeeds == (@loaded is not none)
+  claim if succeeds and @loaded is some(loaded) {
+    result == report.annotation_table(@annotate(loaded.observed), @settings.tolerance, loaded.name)
+  }
+
   loaded = @loaded else fail Refusal.no_peaks
   report.annotation_table(@annotate(loaded.observed), @settings.tolerance, loaded.name)
 }
 
 pub fn Session.annotation_csv(self) -> report.CsvFile {
+  claim succeeds == (@loaded is not none)
+  claim if succeeds and @loaded is some(loaded) {
+    result == report.annotation_csv(@annotate(loaded.observed))
+  }
+
   loaded = @loaded else fail Refusal.no_peaks
   report.annotation_csv(@annotate(loaded.observed))
 }
