@@ -29,7 +29,8 @@ None.
 - A loss may use an adduct's atoms. An ion with no atoms at all isn't listed.
 - An ammonium adduct never loses ammonia, since that's the same ion as a protonated one.
 - Every pair of an ion and a peak that match is a hit, so one peak may have several explanations.
-- The hit table has no limit, since a limit would hide hits. Each takes about 360 bytes of memory.
+- The hit table and the annotation have no limit, since a limit would hide hits. A row takes about
+  420 bytes of memory in the hit table, and about 1 KB in the annotation.
 - A search offers every compound that matches, up to the best ten, wherever it is in the catalog.
   A whole name that several rows share offers all of those rows, and no others.
 - A number in the latest search's list picks from it. Any other is searched for if it's a whole name

@@ -12,7 +12,7 @@ pub table Verb | operand: Str        | summary: Str {
   ions         | ""                  | "list the compound's expected ions"
   hits         | ""                  | "list the peaks that match those ions"
   annotate     | ""                  | "match the peaks against the whole catalog"
-  save         | "FILE"              | "write that annotation to a new CSV file"
+  save         | "FILE"              | "write the annotation to a new CSV file"
   help         | ""                  | "show this help"
   quit         | ""                  | "leave, as Ctrl-D does"
 }
