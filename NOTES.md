@@ -1,7 +1,9 @@
 # Notes
 
 ## Open questions about the spec
-None.
+- Should `:save` leave out the peaks under the floor? The floor's ticket has them ignored as if their
+  lines were blank, but doesn't mention `:save`, and rule 8 says that the saved file has every loaded
+  peak. So they're kept, each as an unexplained peak is. To leave them out, rule 8 has to change.
 
 ## Rules that must always hold
 1. A formula is accepted only if every element is in the table and every count is a positive
@@ -10,7 +12,8 @@ None.
 3. I'm never shown an ion that would have a negative count of any element.
 4. Each m/z is one electron lighter for each positive charge, and one heavier for each negative one.
 5. A peak is a hit only when its error is within my tolerance.
-6. No peak within my tolerance is missed, and no row of my files is silently dropped.
+6. No peak within my tolerance is missed unless it's under my floor, and no row of my files is
+   silently dropped.
 7. A compound is picked only when I type its whole name, or its number in the list that I was
    offered.
 8. Apart from its `M+1` rows, the annotation has exactly the hits that picking each compound in turn
@@ -18,6 +21,9 @@ None.
 9. I'm never shown `yes` or `M+1` unless two different peaks are within my tolerance, one of the ion
    and one of its M+1.
 10. Saving never changes a file that already exists.
+11. A peak under my floor is never a hit, or evidence for one.
+12. Lowering the floor or turning it off brings peaks back without another load. With it off, every
+    answer is as if there had never been one.
 
 ## Other rules
 - A count can't have a leading zero, since C02 is likely a mistyped CO2.
@@ -26,6 +32,9 @@ None.
 - The tolerance is from 0.01 to 1,000,000 ppm, with at most two decimals.
 - An error is (observed − expected) / expected. A peak exactly at the tolerance is a hit. That's
   decided with each m/z at nine places, and not with the five that are shown.
+- An intensity is compared with the floor by its exact decimal value, so 999.99999999999999999 is
+  under 1000. A negative intensity is under any floor, and `-0` is 0, as an intensity or a floor.
+- A floor that's too large to be an intensity, such as `1e999`, is refused. `off` is in lowercase.
 - A loss may use an adduct's atoms. An ion with no atoms at all isn't listed.
 - An ammonium adduct never loses ammonia, since that's the same ion as a protonated one.
 - Every pair of an ion and a peak that match is a hit, so one peak may have several explanations.
