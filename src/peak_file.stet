@@ -99,7 +99,7 @@ fn Layout.read_peak(self, row: Str, line: Int) -> Peak {
   column = @intensity_column else return Peak { line, mz, intensity: none }
   intensity = cells[column]
   if intensity.is_empty() { return Peak { line, mz, intensity: none } }
-  if intensity.to_float() is none { fail Problem.bad_intensity(intensity) }
+  if not peaks.is_intensity(intensity) { fail Problem.bad_intensity(intensity) }
   Peak { line, mz, intensity }
 }
 

@@ -9,8 +9,10 @@ pub type Tolerance = Ppm where 0 < it <= 1_000_000, "must be from 0.01 to 100000
 const ppm_units_in_whole = 100_000_000
 
 // The line is the peak's in its file, counted from 1, and tells it from another that's just like
-// it. The intensity is only shown, so it's kept as it was written.
+// it. The intensity is kept as it was written, since that's how it's shown.
 pub data Peak { line: Int, mz: Mz, intensity: Text? }
+
+pub fn is_intensity(text: Str) -> Bool { text.to_float() is not none }
 
 // The error is positive if the peak is above the expected m/z.
 pub data Hit { peak: Peak, error: Ppm }
