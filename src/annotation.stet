@@ -1,6 +1,7 @@
 // Matches a whole peak list against a whole catalog.
 import ./catalog { Catalog, Compound }
 import ./composition { Composition }
+import ./floors { SiftedPeaks }
 import ./ions { Ion }
 import ./isotopes { Match }
 import ./peaks { Peak, PeakList, Ppm, Tolerance }
@@ -72,21 +73,21 @@ fn Explanation.rank(self, places: Map<Recipe, Size>) -> (Bool, Int, Int, Bool, P
   )
 }
 
-// Returns every peak, by m/z and then by line.
+// Returns every peak, by m/z and then by line. One that's under the floor has no explanations.
 pub fn annotate(
   compounds: Catalog,
   max_charge: ChargeLimit,
   polarity: Polarity,
-  observed: PeakList,
+  sifted: SiftedPeaks,
   tolerance: Tolerance,
 ) -> List<AnnotatedPeak> {
-  claim result.map(annotated => annotated.peak) == observed.peaks
+  claim result.map(annotated => annotated.peak) == sifted.all.peaks
 
   // Each peak has all of its own explanations, and no others.
   claim every annotated in result {
     is_permutation(
       annotated.explanations,
-      explain(compounds, max_charge, polarity, observed, tolerance)
+      explain(compounds, max_charge, polarity, sifted.kept.value, tolerance)
         .filter(explanation => explanation.found.hit.peak == annotated.peak),
     )
   }
@@ -94,16 +95,17 @@ pub fn annotate(
   // I'm never shown yes or M+1 without two different peaks, of the ion and of its M+1.
   claim every annotated in result {
     every explanation in annotated.explanations {
-      explanation.found.hit.peak == annotated.peak and explanation.is_backed(observed, tolerance)
+      explanation.found.hit.peak == annotated.peak
+        and explanation.is_backed(sifted.kept.value, tolerance)
     }
   }
 
   var places = Map<Recipe, Size>()
   for place, recipe in recipes.up_to(max_charge, polarity) { places[recipe] = place }
 
-  by_peak = explain(compounds, max_charge, polarity, observed, tolerance)
+  by_peak = explain(compounds, max_charge, polarity, sifted.kept.value, tolerance)
     .group_by(explanation => explanation.found.hit.peak)
-  observed.peaks.map(peak => {
+  sifted.all.peaks.map(peak => {
     explanations = by_peak.get(peak) else return AnnotatedPeak { peak, explanations: [] }
 
     // The sort is stable, so equal ranks stay in the order that `explain` gives.

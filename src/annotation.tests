@@ -9,7 +9,8 @@ fn annotated(
   tolerance: Tolerance = 5,
 ) -> List<Text> {
   compounds = catalog.parse("name,formula\n{catalog_rows}")
-  annotate(compounds, max_charge, polarity, peak_file.parse(peak_text), tolerance).map(row => {
+  sifted = SiftedPeaks(Frozen.of(peak_file.parse(peak_text)), :off)
+  annotate(compounds, max_charge, polarity, sifted, tolerance).map(row => {
     explanations = row.explanations.map(explanation => {
       " {explanation.compound} {explanation.ion.recipe.label()} {explanation.found.evidence.label}"
     })

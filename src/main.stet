@@ -9,6 +9,7 @@ import extra/prompt
 import extra/term_ui
 import ./catalog { Catalog }
 import ./commands
+import ./floors { Floor }
 import ./peak_file
 import ./peaks { Tolerance }
 import ./recipes { ChargeLimit, Polarity }
@@ -21,12 +22,17 @@ data Options {
   catalog: cli.File?,          // a CSV or TSV file with the columns name and formula
   peaks: cli.File?,            // a peak list to load
   ppm: Tolerance = 5,          // the tolerance
+  floor: Floor = :off,         // ignore peaks under this intensity
   charge: ChargeLimit = 2,     // the highest charge
   mode: Polarity = :positive,  // the polarity
 }
 
 Options is cli.Cli {
-  catalog as "--catalog FILE", peaks as "--peaks FILE", ppm as "--ppm X", mode as "--mode"
+  catalog as "--catalog FILE",
+  peaks as "--peaks FILE",
+  ppm as "--ppm X",
+  floor as "--floor X",
+  mode as "--mode"
 }
 
 // Something that the user has to mend, in their words.
@@ -84,7 +90,13 @@ fn typed_path(name: Str) -> Path { system.any_path(name) }
 
 // Returns the session, and what to say about its peak list.
 fn start(options: Options) -> (Session, Text) {
-  settings = Settings { max_charge: options.charge, polarity: options.mode, tolerance: options.ppm }
+  settings = Settings {
+    max_charge: options.charge,
+    polarity: options.mode,
+    tolerance: options.ppm,
+    floor: options.floor,
+  }
+
   var shell = Session(read_catalog(options.catalog), settings)
   news = if options.peaks is some(file) { load_peaks(edit shell, file.path()) } else { "" }
   (shell, news)

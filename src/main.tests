@@ -164,6 +164,7 @@ fn shell_with(catalog_text: Str) -> Session {
     max_charge: 1,
     polarity: :positive,
     tolerance: 5,
+    floor: :off,
   })
 }
 
@@ -686,6 +687,86 @@ test "of two shells that save to one name, the later is refused" with scenarios 
   })
 }
 
+fn with_noisy_run(scene: fn()) {
+  with_tool(() => {
+    scenarios.write_file("c.csv", "name,formula\nCaffeine,C8H10N4O2\nGlucose,C6H12O6\n")
+    scenarios.write_file(
+      "run.txt",
+      "195.0877 15000\n196.0910 1300\n217.0700 900\n300.5000 4000\n203.0526 80\n",
+    )
+    scene()
+  })
+}
+
+const noisy_options = "--catalog c.csv --charge 1"
+
+test "a peak under the floor has no row, and is counted apart" with scenarios {
+  with_noisy_run(() => {
+    options = "{noisy_options} --peaks run.txt --floor 1000"
+    expect output(options, ":annotate\n") == """
+      Loaded 5 peaks from run.txt.
+      line   observed  intensity  compound  ion     formula     expected    ppm  13C
+         1  195.08770      15000  Caffeine  [M+H]+  C8H11N4O2  195.08765  +0.25  yes
+         2  196.09100       1300  Caffeine  [M+H]+  C8H11N4O2  196.09101  -0.03  M+1
+      2 of 3 peaks explained within 5 ppm in run.txt, 2 with 13C, ignoring 2 peaks under 1000
+
+      """
+    expect output(options, "glucose\n")
+      .ends_with("\n\n0 hits within 5 ppm in run.txt, ignoring 2 peaks under 1000\n")
+  })
+}
+
+test "a peak under the floor is no evidence, and the floor outlasts a list" with scenarios {
+  with_noisy_run(() => {
+    scenarios.write_file("a.txt", "195.0877 400\n196.0910 9000\n")
+    scenarios.write_file("b.txt", "195.0877 9000\n196.0910 400\n")
+    scenarios.write_file("d.txt", "195.0877 400\n195.0878 9000\n196.0910 700\n")
+    expect output(
+      "{noisy_options} --floor 500",
+      ":load a.txt\n:annotate\n:load b.txt\n:annotate\n:unload\n:load d.txt\n:annotate\n",
+    ) == """
+      Loaded 2 peaks from a.txt.
+      0 of 1 peak explained within 5 ppm in a.txt, 0 with 13C, ignoring 1 peak under 500
+      Loaded 2 peaks from b.txt.
+      line   observed  intensity  compound  ion     formula     expected    ppm  13C
+         1  195.08770       9000  Caffeine  [M+H]+  C8H11N4O2  195.08765  +0.25  no
+      1 of 1 peak explained within 5 ppm in b.txt, 0 with 13C, ignoring 1 peak under 500
+      Unloaded b.txt.
+      Loaded 3 peaks from d.txt.
+      line   observed  intensity  compound  ion     formula     expected    ppm  13C
+         2  195.08780       9000  Caffeine  [M+H]+  C8H11N4O2  195.08765  +0.76  yes
+         3  196.09100        700  Caffeine  [M+H]+  C8H11N4O2  196.09101  -0.03  M+1
+      2 of 2 peaks explained within 5 ppm in d.txt, 2 with 13C, ignoring 1 peak under 500
+
+      """
+  })
+}
+
+test "a saved file keeps the peaks under the floor, unexplained" with scenarios {
+  with_noisy_run(() => {
+    expect output("{noisy_options} --peaks run.txt --floor 2000", ":save out.csv\n")
+      == "Loaded 5 peaks from run.txt.\nSaved 5 rows to out.csv.\n"
+    expect scenarios.read_file("out.csv") == """
+      line,observed,intensity,compound,ion,formula,expected,ppm,13C
+      1,195.08770,15000,Caffeine,[M+H]+,C8H11N4O2,195.08765,+0.25,no
+      2,196.09100,1300,,,,,,
+      5,203.05260,80,,,,,,
+      3,217.07000,900,,,,,,
+      4,300.50000,4000,,,,,,
+
+      """
+  })
+}
+
+test "a bad floor stops the shell from starting" with scenarios {
+  with_noisy_run(() => {
+    finished =
+      run_command("{noisy_options} --floor {each("lots", "-1", "''")}", input: ":floor 5\n")
+    expect finished.exit_code == 2 and finished.stdout == ""
+    expect finished.stderr.contains("--floor must be off, or a number that isn't negative")
+  })
+}
+
 // True if the words are the same, or `shown` is `exact` rounded to two or five places. The extra
 // hundredth of a place allows for the program's masses, which are rounded to nine.
 fn is_shown_as(exact: Str, shown: Str) -> Bool {
@@ -760,6 +841,7 @@ test "--help lists the options" with scenarios {
         --catalog FILE  a CSV or TSV file with the columns name and formula
         --peaks FILE    a peak list to load
         --ppm X         the tolerance (5.00 by default)
+        --floor X       ignore peaks under this intensity (off by default)
         --charge N      the highest charge (2 by default)
         --mode NAME     the polarity (one of positive, negative) (positive by default)
         -h, --help

@@ -29,6 +29,10 @@ pub fn PeakList.new(take peaks: List<Peak>) -> PeakList {
   PeakList { peaks }
 }
 
+pub fn PeakList.filter(self, keep: fn(Peak) -> Bool) -> PeakList {
+  PeakList { peaks: @peaks.filter(keep) }
+}
+
 // |observed - expected| / expected * 1,000,000 <= tolerance, with nothing rounded.
 pub spec fn is_within(observed: Mz, expected: Mz, tolerance: Tolerance) -> Bool {
   distance = max(observed.units - expected.units, expected.units - observed.units)

@@ -6,6 +6,7 @@ import ./annotation { AnnotatedPeak, Explanation }
 import ./catalog { Compound, Matches }
 import ./composition { Composition }
 import ./elements { Mass }
+import ./floors { SiftedPeaks }
 import ./formula
 import ./ions { Ion }
 import ./isotopes { Match }
@@ -92,8 +93,15 @@ fn hit_rows(expected: [Ion], observed: PeakList, tolerance: Tolerance) -> List<L
   rows
 }
 
-fn hit_summary(hit_count: Int, tolerance: Tolerance, source: Str) -> Text {
-  "{hit_count.with_noun("hit", "hits")} within {tolerance_text(tolerance)} in {source}\n"
+// Returns the end of a line of counts.
+fn ignored_text(sifted: SiftedPeaks) -> Text {
+  if sifted.floor is :off { return "" }
+  ", ignoring {sifted.ignored_count().with_noun("peak", "peaks")} under {sifted.floor}"
+}
+
+fn hit_summary(hit_count: Int, sifted: SiftedPeaks, tolerance: Tolerance, source: Str) -> Text {
+  "{hit_count.with_noun("hit", "hits")} within {tolerance_text(tolerance)} in {source}"
+    + "{ignored_text(sifted)}\n"
 }
 
 fn format_hits(take rows: List<List<Text>>) -> Text {
@@ -101,15 +109,15 @@ fn format_hits(take rows: List<List<Text>>) -> Text {
   unicode.format_table(rows, [:left, :left, :right, :right, :right, :right, :left])
 }
 
-pub fn hit_table(expected: [Ion], observed: PeakList, tolerance: Tolerance, source: Str) -> Text {
-  claim if hit_rows(expected, observed, tolerance) returns rows {
+pub fn hit_table(expected: [Ion], sifted: SiftedPeaks, tolerance: Tolerance, source: Str) -> Text {
+  claim if hit_rows(expected, sifted.kept.value, tolerance) returns rows {
     result
-      == hit_summary(rows.size, tolerance, source)
+      == hit_summary(rows.size, sifted, tolerance, source)
         + if rows.size > 0 { format_hits(rows) } else { "" }
   }
 
-  rows = hit_rows(expected, observed, tolerance)
-  summary = hit_summary(rows.size, tolerance, source)
+  rows = hit_rows(expected, sifted.kept.value, tolerance)
+  summary = hit_summary(rows.size, sifted, tolerance, source)
   if rows.is_empty() { return summary }
   summary + format_hits(rows)
 }
@@ -153,14 +161,20 @@ fn explained_rows(annotated: AnnotatedPeak) -> List<List<Text>> {
   )
 }
 
-fn annotation_summary(run: [AnnotatedPeak], tolerance: Tolerance, source: Str) -> Text {
+fn annotation_summary(
+  run: [AnnotatedPeak],
+  sifted: SiftedPeaks,
+  tolerance: Tolerance,
+  source: Str,
+) -> Text {
   explained = run.count(annotated => not annotated.explanations.is_empty())
   with_carbon_13 = run.count(annotated => {
     annotated.explanations.any(explanation => explanation.found.evidence.has_carbon_13)
   })
 
-  "{explained.with_commas()} of {run.size.with_noun("peak", "peaks")} explained "
-    + "within {tolerance_text(tolerance)} in {source}, {with_carbon_13.with_commas()} with 13C\n"
+  "{explained.with_commas()} of {sifted.kept.peaks.size.with_noun("peak", "peaks")} explained "
+    + "within {tolerance_text(tolerance)} in {source}, {with_carbon_13.with_commas()} with 13C"
+    + "{ignored_text(sifted)}\n"
 }
 
 fn format_annotation(take rows: List<List<Text>>) -> Text {
@@ -168,15 +182,20 @@ fn format_annotation(take rows: List<List<Text>>) -> Text {
   unicode.format_table(rows, [:right, :right, :right, :left, :left, :left, :right, :right, :left])
 }
 
-pub fn annotation_table(run: [AnnotatedPeak], tolerance: Tolerance, source: Str) -> Text {
+pub fn annotation_table(
+  run: [AnnotatedPeak],
+  sifted: SiftedPeaks,
+  tolerance: Tolerance,
+  source: Str,
+) -> Text {
   claim if run.flat_map(annotated => explained_rows(annotated)) returns rows {
     result
       == (if rows.size > 0 { format_annotation(rows) } else { "" })
-        + annotation_summary(run, tolerance, source)
+        + annotation_summary(run, sifted, tolerance, source)
   }
 
   rows = run.flat_map(annotated => explained_rows(annotated))
-  summary = annotation_summary(run, tolerance, source)
+  summary = annotation_summary(run, sifted, tolerance, source)
   if rows.is_empty() { return summary }
   format_annotation(rows) + summary
 }

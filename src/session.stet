@@ -4,6 +4,7 @@ import unicode
 import ./annotation { AnnotatedPeak }
 import ./catalog { Catalog, Compound }
 import ./composition { Composition }
+import ./floors { Floor, SiftedPeaks }
 import ./ions
 import ./peaks { PeakList, Tolerance }
 import ./recipes { ChargeLimit, Polarity }
@@ -15,9 +16,14 @@ const max_choices = 10
 // a name such as CPD-4217.
 const max_choice_digits = 2
 
-pub data Settings { max_charge: ChargeLimit, polarity: Polarity, tolerance: Tolerance }
+pub data Settings {
+  max_charge: ChargeLimit,
+  polarity: Polarity,
+  tolerance: Tolerance,
+  floor: Floor,
+}
 
-type LoadedPeaks { name: Text, observed: PeakList }
+type LoadedPeaks { name: Text, sifted: SiftedPeaks }
 
 pub type Session {
   catalog: Catalog,
@@ -46,7 +52,7 @@ spec fn Session.has_hits_shown(self, reply: [u8]) -> Bool {
   (some(compound), some(loaded)) = (@picked, @loaded) else return true
   expected =
     ions.expected(Composition.of(compound.formula), @settings.max_charge, @settings.polarity)
-  reply.ends_with(report.hit_table(expected, loaded.observed, @settings.tolerance, loaded.name))
+  reply.ends_with(report.hit_table(expected, loaded.sifted, @settings.tolerance, loaded.name))
 }
 
 pub fn Session.new(take catalog: Catalog, settings: Settings) -> Session {
@@ -161,12 +167,12 @@ pub fn Session.set_tolerance(edit self, tolerance: Tolerance) -> Text {
 
 pub fn Session.load(edit self, file_name: Str, take observed: PeakList) -> Text {
   claim identical(self, Session { ..old self, loaded: @loaded })
-  claim @loaded is some(loaded) and loaded.observed == old observed
+  claim @loaded is some(loaded) and loaded.sifted.all.value == old observed
   claim @has_hits_shown(result)
 
   name = printf.replace_control_chars(file_name)
   news = "Loaded {observed.peaks.size.with_noun("peak", "peaks")} from {name}.\n"
-  @loaded = LoadedPeaks { name, observed }
+  @loaded = LoadedPeaks { name, sifted: SiftedPeaks(Frozen.of(observed), @settings.floor) }
   @after_new_hits(news)
 }
 
@@ -196,30 +202,35 @@ pub fn Session.show_hits(self) -> Text {
   @report(compound, :hits)
 }
 
-fn Session.annotate(self, observed: PeakList) -> List<AnnotatedPeak> {
+fn Session.annotate(self, sifted: SiftedPeaks) -> List<AnnotatedPeak> {
   annotation.annotate(
-    @catalog, @settings.max_charge, @settings.polarity, observed, @settings.tolerance,
+    @catalog, @settings.max_charge, @settings.polarity, sifted, @settings.tolerance,
   )
 }
 
 pub fn Session.show_annotation(self) -> Text {
   claim succeeds == (@loaded is not none)
   claim if succeeds and @loaded is some(loaded) {
-    result == report.annotation_table(@annotate(loaded.observed), @settings.tolerance, loaded.name)
+    result == report.annotation_table(
+      @annotate(loaded.sifted),
+      loaded.sifted,
+      @settings.tolerance,
+      loaded.name,
+    )
   }
 
   loaded = @loaded else fail Refusal.no_peaks
-  report.annotation_table(@annotate(loaded.observed), @settings.tolerance, loaded.name)
+  report.annotation_table(@annotate(loaded.sifted), loaded.sifted, @settings.tolerance, loaded.name)
 }
 
 pub fn Session.annotation_csv(self) -> report.CsvFile {
   claim succeeds == (@loaded is not none)
   claim if succeeds and @loaded is some(loaded) {
-    result == report.annotation_csv(@annotate(loaded.observed))
+    result == report.annotation_csv(@annotate(loaded.sifted))
   }
 
   loaded = @loaded else fail Refusal.no_peaks
-  report.annotation_csv(@annotate(loaded.observed))
+  report.annotation_csv(@annotate(loaded.sifted))
 }
 
 type Tables = ions | hits | both
@@ -228,7 +239,7 @@ type Tables = ions | hits | both
 fn Session.report(self, compound: Compound, tables: Tables) -> Text {
   claim if @picked == compound and tables is not :ions { @has_hits_shown(result) }
 
-  Settings { max_charge, polarity, tolerance } = @settings
+  Settings { max_charge, polarity, tolerance, .. } = @settings
   expected = ions.expected(Composition.of(compound.formula), max_charge, polarity)
   var text = report.heading(compound)
   text.add(
@@ -237,7 +248,7 @@ fn Session.report(self, compound: Compound, tables: Tables) -> Text {
   if tables is :ions | :both { text.add(report.ion_table(expected)) }
   if tables is :hits | :both and @loaded is some(loaded) {
     if tables is :both { text.add("\n") }
-    text.add(report.hit_table(expected, loaded.observed, tolerance, loaded.name))
+    text.add(report.hit_table(expected, loaded.sifted, tolerance, loaded.name))
   }
 
   text
