@@ -1,5 +1,6 @@
 // What a typed line means. Commands start with a colon, so that they can't hide a compound's name.
 import unicode
+import ./floors { Floor }
 import ./peaks { Ppm, Tolerance }
 import ./recipes { ChargeLimit, Polarity }
 
@@ -7,6 +8,7 @@ pub table Verb | operand: Str        | summary: Str {
   load         | "FILE"              | "load a peak list, in place of any other"
   unload       | ""                  | "forget the peak list"
   ppm          | "X"                 | "set the tolerance, from 0.01 to 1000000"
+  floor        | "X|off"             | "ignore peaks under an intensity of 0 or more"
   charge       | "N"                 | "set the highest charge, from 1 to 100"
   mode         | "positive|negative" | "set the polarity"
   ions         | ""                  | "list the compound's expected ions"
@@ -23,6 +25,7 @@ pub type Command =
   | load(Text)
   | unload
   | set_tolerance(Tolerance)
+  | set_floor(Floor)
   | set_charge(ChargeLimit)
   | set_mode(Polarity)
   | ions
@@ -63,6 +66,7 @@ fn Verb.with_operand(self, operand: Str) -> Command? {
     :load => :load(operand)
     :unload => :unload
     :ppm => :set_tolerance(try Tolerance.of(try Ppm.read(operand)))
+    :floor => :set_floor(try Floor.read(operand))
     :charge => :set_charge(try ChargeLimit.of(try operand.to_int()))
     :mode => :set_mode(try Polarity.from_name(operand))
     :ions => :ions

@@ -110,6 +110,7 @@ fn answer(edit shell: Session, line: Str) -> Text? {
     :load(name) => load_peaks(edit shell, typed_path(name))
     :unload => shell.unload()
     :set_tolerance(tolerance) => shell.set_tolerance(tolerance)
+    :set_floor(floor) => shell.set_floor(floor)
     :set_charge(max_charge) => shell.set_charge(max_charge)
     :set_mode(polarity) => shell.set_mode(polarity)
     :ions => shell.show_ions()

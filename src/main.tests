@@ -758,6 +758,113 @@ test "a saved file keeps the peaks under the floor, unexplained" with scenarios 
   })
 }
 
+test "a new floor shows the hits again, and a lower one brings peaks back" with scenarios {
+  with_noisy_run(() => {
+    options = "{noisy_options} --peaks run.txt"
+    heading = "Caffeine: C8H10N4O2, 194.08038 Da\n45 ions in positive mode, with charges up to 1"
+    expect output(options, "caffeine\n:floor 1000\n:floor 2E+03\n:floor 900\n:floor off\n")
+      == output(options, "caffeine\n") + """
+        The floor is 1000.
+        {heading}
+        1 hit within 5 ppm in run.txt, ignoring 2 peaks under 1000
+        ion     formula          m/z   observed    ppm  intensity  13C
+        [M+H]+  C8H11N4O2  195.08765  195.08770  +0.25      15000  yes
+        The floor is 2E+03.
+        {heading}
+        1 hit within 5 ppm in run.txt, ignoring 3 peaks under 2E+03
+        ion     formula          m/z   observed    ppm  intensity  13C
+        [M+H]+  C8H11N4O2  195.08765  195.08770  +0.25      15000  no
+        The floor is 900.
+        {heading}
+        2 hits within 5 ppm in run.txt, ignoring 1 peak under 900
+        ion      formula            m/z   observed    ppm  intensity  13C
+        [M+H]+   C8H11N4O2    195.08765  195.08770  +0.25      15000  yes
+        [M+Na]+  C8H10N4NaO2  217.06960  217.07000  +1.86        900  no
+        The floor is off.
+        {heading}
+        2 hits within 5 ppm in run.txt
+        ion      formula            m/z   observed    ppm  intensity  13C
+        [M+H]+   C8H11N4O2    195.08765  195.08770  +0.25      15000  yes
+        [M+Na]+  C8H10N4NaO2  217.06960  217.07000  +1.86        900  no
+
+        """
+  })
+}
+
+test "a peak at the floor is kept, and so is one with no intensity" with scenarios {
+  with_noisy_run(() => {
+    scenarios.write_file(
+      "run.csv",
+      "mz,intensity\n# QC 1\n195.0877,1e3\n196.0910,\n217.0700,999.9\n203.0526,1000.0\n"
+        + "181.0707,-4\n219.0265,0\n",
+    )
+    expect output(
+      "{noisy_options} --peaks run.csv",
+      ":floor 1000\n:annotate\n:floor 0\n:annotate\n",
+    ) == """
+      Loaded 6 peaks from run.csv.
+      The floor is 1000.
+      line   observed  intensity  compound  ion      formula     expected    ppm  13C
+         3  195.08770        1e3  Caffeine  [M+H]+   C8H11N4O2  195.08765  +0.25  yes
+         4  196.09100             Caffeine  [M+H]+   C8H11N4O2  196.09101  -0.03  M+1
+         6  203.05260     1000.0  Glucose   [M+Na]+  C6H12NaO6  203.05261  -0.04  no
+      3 of 3 peaks explained within 5 ppm in run.csv, 2 with 13C, ignoring 3 peaks under 1000
+      The floor is 0.
+      line   observed  intensity  compound  ion      formula       expected    ppm  13C
+         3  195.08770        1e3  Caffeine  [M+H]+   C8H11N4O2    195.08765  +0.25  yes
+         4  196.09100             Caffeine  [M+H]+   C8H11N4O2    196.09101  -0.03  M+1
+         6  203.05260     1000.0  Glucose   [M+Na]+  C6H12NaO6    203.05261  -0.04  no
+         5  217.07000      999.9  Caffeine  [M+Na]+  C8H10N4NaO2  217.06960  +1.86  no
+         8  219.02650          0  Glucose   [M+K]+   C6H12KO6     219.02655  -0.21  no
+      5 of 5 peaks explained within 5 ppm in run.csv, 2 with 13C, ignoring 1 peak under 0
+
+      """
+  })
+}
+
+test "a floor may ignore every peak, or none" with scenarios {
+  with_noisy_run(() => {
+    scenarios.write_file("bare.txt", "195.0877\n196.0910\n")
+    input = ":floor 1e6\n:load run.txt\n:annotate\n:load bare.txt\n:annotate\n"
+    expect output(noisy_options, input) == """
+      The floor is 1e6.
+      Loaded 5 peaks from run.txt.
+      0 of 0 peaks explained within 5 ppm in run.txt, 0 with 13C, ignoring 5 peaks under 1e6
+      Loaded 2 peaks from bare.txt.
+      line   observed  intensity  compound  ion     formula     expected    ppm  13C
+         1  195.08770             Caffeine  [M+H]+  C8H11N4O2  195.08765  +0.25  yes
+         2  196.09100             Caffeine  [M+H]+  C8H11N4O2  196.09101  -0.03  M+1
+      2 of 2 peaks explained within 5 ppm in bare.txt, 2 with 13C, ignoring 0 peaks under 1e6
+
+      """
+  })
+}
+
+test "a bad floor is refused, and the earlier one stays" with scenarios {
+  with_noisy_run(() => {
+    scenarios.write_file("run.txt", "195.0877 100\n217.0700 0.25\n")
+    finished = run_command(
+      "{noisy_options} --peaks run.txt --floor off",
+      input: ":annotate\n:floor 0.50\n:floor -1\n:floor\n:floor high\n:floor nan\n:floor 1,000\n"
+        + ":annotate\n",
+    )
+    usage = "adducts: usage: :floor X|off, to ignore peaks under an intensity of 0 or more\n"
+    expect finished.exit_code == 1 and finished.stderr == usage.repeat(5)
+    expect finished.stdout == """
+      Loaded 2 peaks from run.txt.
+      line   observed  intensity  compound  ion      formula       expected    ppm  13C
+         1  195.08770        100  Caffeine  [M+H]+   C8H11N4O2    195.08765  +0.25  no
+         2  217.07000       0.25  Caffeine  [M+Na]+  C8H10N4NaO2  217.06960  +1.86  no
+      2 of 2 peaks explained within 5 ppm in run.txt, 0 with 13C
+      The floor is 0.50.
+      line   observed  intensity  compound  ion     formula     expected    ppm  13C
+         1  195.08770        100  Caffeine  [M+H]+  C8H11N4O2  195.08765  +0.25  no
+      1 of 1 peak explained within 5 ppm in run.txt, 0 with 13C, ignoring 1 peak under 0.50
+
+      """
+  })
+}
+
 test "a bad floor stops the shell from starting" with scenarios {
   with_noisy_run(() => {
     finished =
@@ -853,7 +960,7 @@ test "--help lists the options" with scenarios {
 test ":help lists every command" with scenarios {
   with_tool(() => {
     expect output("", ":help\n").lines().map(line => line.cut(' ').0) == [
-      "NAME", "NUMBER", ":load", ":unload", ":ppm", ":charge", ":mode", ":ions", ":hits",
+      "NAME", "NUMBER", ":load", ":unload", ":ppm", ":floor", ":charge", ":mode", ":ions", ":hits",
       ":annotate", ":save", ":help", ":quit",
     ]
   })
@@ -941,6 +1048,7 @@ test "Tab completes names and commands" with scenarios {
     press(shell, ":unl\t", "adducts> :unload")
     press(shell, "\u{3}:an\t", "adducts> :annotate")
     press(shell, "\u{3}:s\t", "adducts> :save")
+    press(shell, "\u{3}:f\t", "adducts> :floor")
   })
 }
 

@@ -165,6 +165,12 @@ pub fn Session.set_tolerance(edit self, tolerance: Tolerance) -> Text {
   @after_new_hits("The tolerance is {report.tolerance_text(tolerance)}.\n")
 }
 
+pub fn Session.set_floor(edit self, floor: Floor) -> Text {
+  @settings.floor = floor
+  if edit @loaded is some(loaded) { loaded.sifted = SiftedPeaks(loaded.sifted.all, floor) }
+  @after_new_hits("The floor is {floor}.\n")
+}
+
 pub fn Session.load(edit self, file_name: Str, take observed: PeakList) -> Text {
   claim identical(self, Session { ..old self, loaded: @loaded })
   claim @loaded is some(loaded) and loaded.sifted.all.value == old observed
