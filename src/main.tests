@@ -940,6 +940,18 @@ test "any list is annotated and saved as the model does, at any settings" with s
   ])
 }
 
+test "any floor gives the model's answers, even after a higher one" with scenarios {
+  check_against_model([
+    Step.floor(:above_all),
+    :load(each(PeakFile.all)),
+    :ppm(each(shell_model.Tolerance.usual, :wider_than_spacing)),
+    :pick(:glycine),
+    :floor(each(shell_model.Floor.all)),
+    :annotate,
+    :save,
+  ])
+}
+
 test "--help lists the options" with scenarios {
   with_tool(() => {
     expect output(each("--help", "-h", "--ppm 3 --help"), "caffeine\n") == """

@@ -35,6 +35,18 @@ pub table Tolerance  | ppm: F64 {
   wider_than_spacing | 20000.0
 }
 
+// A peak's intensity is its row's number, so these ignore from none of a file's peaks to all.
+pub table Floor | typed: Str | value: F64? {
+  off           | "off"      | none
+  zero          | "0"        | 0.0
+  one           | "1.0"      | 1.0
+  between       | "35e-1"    | 3.5
+  five          | "5"        | 5.0
+  above_all     | "1E+01"    | 10.0
+}
+
+fn Floor.ignores(self, at: Int) -> Bool { @value is some(lowest) and F64(at) < lowest }
+
 type Charge = Int where 1 <= it <= 3
 type Choice = Int where 0 <= it <= 3
 
@@ -46,6 +58,7 @@ pub type Step =
   | load_bad_file
   | unload
   | ppm(Tolerance)
+  | floor(Floor)
   | charge(Charge)
   | mode(is_positive: Bool)
   | ions
@@ -66,6 +79,7 @@ pub fn Step.line(self) -> Text {
     :load_bad_file => ":load bad"
     :unload => ":unload"
     :ppm(tolerance) => ":ppm {tolerance.ppm}"
+    :floor(floor) => ":floor {floor.typed}"
     :charge(charge) => ":charge {charge}"
     :mode(is_positive) => ":mode {mode_name(is_positive)}"
     :ions => ":ions"
@@ -95,6 +109,7 @@ pub data Shell {
   picked: Compound? = none,
   loaded: PeakFile? = none,
   ppm: F64 = 5.0,
+  floor: Floor = :off,
   charge: Int = 2,
   is_positive: Bool = true,
   printed: List<Text> = [],   // Its numbers aren't rounded, and its columns aren't lined up.
@@ -115,12 +130,20 @@ fn Shell.print_tables(edit self, has_ions: Bool, has_hits: Bool) {
   }
 
   if has_hits and @loaded is some(file) {
-    rows = ions.flat_map(ion => hit_rows(ion, file, @ppm))
+    rows = ions.flat_map(ion => hit_rows(ion, file, @ppm, @floor))
     if has_ions { @printed.push("") }
-    @printed.push("{rows.size.with_noun("hit", "hits")} within {@ppm} ppm in {file.name}")
+    @printed.push(
+      "{rows.size.with_noun("hit", "hits")} within {@ppm} ppm in {file.name}" + @ignoring(file)
+    )
     if rows.size > 0 { @printed.push("ion formula m/z observed ppm intensity 13C") }
     @printed.append(rows)
   }
+}
+
+fn Shell.ignoring(self, file: PeakFile) -> Text {
+  if @floor is :off { return "" }
+  count = file.rows().count(at => @floor.ignores(at))
+  ", ignoring {count.with_noun("peak", "peaks")} under {@floor.typed}"
 }
 
 // Returns the numbers of the file's rows, by m/z.
@@ -132,19 +155,19 @@ fn PeakFile.error(self, at: Int, expected: F64) -> F64 {
   (@positions[at] - expected) / expected * 1e6
 }
 
-fn PeakFile.rows_near(self, expected: F64, ppm: F64) -> List<Int> {
-  @rows().filter(at => @error(at, expected).abs() <= ppm)
+fn PeakFile.rows_near(self, expected: F64, ppm: F64, floor: Floor) -> List<Int> {
+  @rows().filter(at => not floor.ignores(at) and @error(at, expected).abs() <= ppm)
 }
 
-fn carbon_13(ion: model.Ion, file: PeakFile, at: Int, ppm: F64) -> Str {
+fn carbon_13(ion: model.Ion, file: PeakFile, at: Int, ppm: F64, floor: Floor) -> Str {
   heavier = ion.m_plus_one() else return "n/a"
-  if file.rows_near(heavier, ppm).any(other => other != at) { "yes" } else { "no" }
+  if file.rows_near(heavier, ppm, floor).any(other => other != at) { "yes" } else { "no" }
 }
 
-fn hit_rows(ion: model.Ion, file: PeakFile, ppm: F64) -> List<Text> {
-  file.rows_near(ion.mz, ppm).map(at => {
+fn hit_rows(ion: model.Ion, file: PeakFile, ppm: F64, floor: Floor) -> List<Text> {
+  file.rows_near(ion.mz, ppm, floor).map(at => {
     "{ion.label} {ion.atoms.hill_formula()} {ion.mz} {file.positions[at]} {file.error(at, ion.mz)} "
-      + "{at} {carbon_13(ion, file, at, ppm)}"
+      + "{at} {carbon_13(ion, file, at, ppm, floor)}"
   })
 }
 
@@ -161,17 +184,19 @@ fn Row.text(self, file: PeakFile) -> Text {
 
 // Returns the rows of one peak.
 fn Shell.explain(self, file: PeakFile, at: Int) -> List<Row> {
+  if @floor.ignores(at) { return [] }
+
   var rows = List<Row>()
   for compound in Compound.all {
     for ion in model.ions(compound.atoms, @charge, @is_positive) {
-      hits = file.rows_near(ion.mz, @ppm)
+      hits = file.rows_near(ion.mz, @ppm, @floor)
       if hits.has(at) {
         rows.push(Row {
           at,
           compound,
           ion,
           expected: ion.mz,
-          carbon_13: carbon_13(ion, file, at, @ppm),
+          carbon_13: carbon_13(ion, file, at, @ppm, @floor),
         })
       }
 
@@ -205,9 +230,11 @@ fn Shell.print_annotation(edit self, file: PeakFile) {
   }
 
   for row in by_peak.flat_map(rows => rows) { @printed.push(row.text(file)) }
+  counted = file.rows().count(at => not @floor.ignores(at))
   @printed.push(
-    "{by_peak.size} of {file.positions.size} peaks explained within {@ppm} ppm in {file.name}, "
+    "{by_peak.size} of {counted.with_noun("peak", "peaks")} explained within {@ppm} ppm in {file.name}, "
       + "{by_peak.count(rows => rows.any(row => row.has_carbon_13()))} with 13C"
+      + @ignoring(file)
   )
 }
 
@@ -256,6 +283,11 @@ pub fn Shell.run(edit self, step: Step) {
     :ppm(tolerance) => {
       @ppm = tolerance.ppm
       @printed.push("The tolerance is {@ppm} ppm.")
+      if @loaded is not none { @print_tables(false, true) }
+    }
+    :floor(floor) => {
+      @floor = floor
+      @printed.push("The floor is {floor.typed}.")
       if @loaded is not none { @print_tables(false, true) }
     }
     :charge(charge) => {
