@@ -48,6 +48,15 @@ tr '\n' '\r' < large.txt > mac.txt
 "$PROGRAM" --peaks mac.txt < /dev/null > out
 expect_line '^Loaded 1,000,000 peaks '
 
+# The same peaks again, with every other one under the floor.
+awk '{ print $1, NR % 2 ? "1.5e3" : "999.9" }' large.txt > noisy.txt
+printf 'caffeine\n:annotate\n:floor 2000\n:floor off\n' |
+  timeout 60 "$PROGRAM" --peaks noisy.txt --floor 1000 > out
+expect_line '^\[M+H\]+ *C8H11N4O2 *195.08765 *195.08800 *+1.78 *1.5e3  no$'
+expect_line ' of 500,000 peaks explained .*, ignoring 500,000 peaks under 1000$'
+expect_line '^0 hits within 5 ppm in noisy.txt, ignoring 1,000,000 peaks under 2000$'
+expect_line '^\[M+H\]+ *C8H11N4O2 *195.08765 *195.08800 *+1.78 *1.5e3  yes$'
+
 # 5,000 compounds against 20,000 peaks, which are the [M+H]+ and the M+1 of each, twice over.
 awk 'BEGIN {
   print "name,formula" > "many.csv"
