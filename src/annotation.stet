@@ -31,6 +31,8 @@ fn explain_by_ion(
       and explanation.is_backed(observed, tolerance)
   }
 
+  claim every explanation in result { observed.peaks.has(explanation.found.hit.peak) }
+
   matches = isotopes.matches(ion, observed, tolerance)
   if matches.is_empty() { return [] }
 
@@ -53,6 +55,7 @@ fn explain(
   })
 
   claim every explanation in result { explanation.is_backed(observed, tolerance) }
+  claim every explanation in result { observed.peaks.has(explanation.found.hit.peak) }
 
   compounds.all().flat_map(compound => {
     ions.expected(Composition.of(compound.formula), max_charge, polarity)
@@ -98,6 +101,11 @@ pub fn annotate(
       explanation.found.hit.peak == annotated.peak
         and explanation.is_backed(sifted.kept.value, tolerance)
     }
+  }
+
+  // Nothing explains a peak that's under my floor.
+  claim every annotated in result {
+    if sifted.floor.ignores(annotated.peak) { annotated.explanations.is_empty() }
   }
 
   var places = Map<Recipe, Size>()

@@ -72,6 +72,8 @@ fn m_plus_one_hits(ion: Ion, observed: PeakList, tolerance: Tolerance) -> List<M
 pub fn matches(ion: Ion, observed: PeakList, tolerance: Tolerance) -> List<Match> {
   claim result == hits(ion, observed, tolerance) + m_plus_one_hits(ion, observed, tolerance)
 
+  claim every found in result { observed.peaks.has(found.hit.peak) }
+
   // One peak alone never passes for carbon-13.
   claim every found in result {
     if found.evidence is :confirmed | :m_plus_one {

@@ -32,6 +32,8 @@ pub type Session {
   picked: Compound? = none,
   loaded: LoadedPeaks? = none,
 }
+  // The peaks are never left sifted by an earlier floor.
+  claim if @loaded is some(loaded) { loaded.sifted.floor == @settings.floor }
 
 pub type Refusal = no_match(Text) | no_choice(Int) | no_compound | no_peaks
 
@@ -166,6 +168,16 @@ pub fn Session.set_tolerance(edit self, tolerance: Tolerance) -> Text {
 }
 
 pub fn Session.set_floor(edit self, floor: Floor) -> Text {
+  claim identical(self, Session {
+    ..old self,
+    settings: Settings { ..old @settings, floor },
+    loaded: @loaded,
+  })
+
+  // No floor loses a peak, so a lower one brings it back.
+  claim @loaded?.name == (old @loaded)?.name and @loaded?.sifted.all == (old @loaded)?.sifted.all
+  claim @has_hits_shown(result)
+
   @settings.floor = floor
   if edit @loaded is some(loaded) { loaded.sifted = SiftedPeaks(loaded.sifted.all, floor) }
   @after_new_hits("The floor is {floor}.\n")
