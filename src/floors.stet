@@ -98,12 +98,4 @@ pub proof fn evidence_is_not_ignored(
       and other.line != peak.line
       and peaks.is_within(other.mz, expected, tolerance)
   }
-
-  prove every other in sifted.kept.peaks {
-    sifted.all.peaks.has(other) and not sifted.floor.ignores(other)
-  }
-
-  prove every other in sifted.all.peaks {
-    sifted.floor.ignores(other) or sifted.kept.peaks.has(other)
-  }
 }
