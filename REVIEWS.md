@@ -66,3 +66,78 @@ Each of these follows a written rule or a known gap, but could hurt a user. The 
 
 The masses and the built-in formulas still haven't been checked against an outside source, since this
 review had none either.
+
+## 2027-01-07, second review, at e719812
+
+The code is the same as in the review above, so its bug and its questions still stand.
+
+### What was tried
+All of it was on the built program.
+
+- About 25 peak lists laid out as other programs might write them, with spaces or units in the
+  columns' names, row numbers, titles, semicolons or other encodings.
+- 4,000 valid CSV and TSV catalogs from Python's `csv` writer, with commas, semicolons, bars and quotes
+  in their cells. In each, the name that was typed gave just its own rows' formulas. About 20 more
+  were written by hand, with repeated columns, blank rows and placeholders.
+- About 60 searches, with Greek, Cyrillic and East Asian names, lipid shorthand and punctuation.
+- Odd options, settings and paths, closed or full standard streams, and the shell's own output and
+  saved file fed back to it.
+- At a terminal, Tab on the middle of a name, typing ahead of a long `:annotate`, and Ctrl-C. A
+  Ctrl-C signal in the middle of `:save` left the whole file and nothing else.
+- 200,000 peaks at only four m/z values, which were all saved in order, and lists with 1,000 columns
+  or a million comments. Each took under a second. Nothing panicked.
+
+### Bugs
+**1. In a peak list that's separated by spaces, a column's name that has a space can make another
+column load as the m/z or the intensity.**
+
+    printf '"RT min" "mz" "area" "sample"\n3.2 195.0877 15000 "QC 1"\n' > run.txt
+    echo caffeine | tmp/main --peaks run.txt
+
+- **The right answer** is caffeine's two hits at 195.0877, or else a refusal. The file has four
+  columns in both lines, and its header calls the second one `mz`, as README.md asks. Rule 6 of
+  NOTES.md says that no peak within the tolerance is missed. The same file gives both hits with commas
+  between its cells, or with `"RT"` and `"QC1"`. With `"RT min"` and `"QC1"`, it's refused.
+- **The program** says `Loaded 1 peak` and `0 hits within 5 ppm`, and exits with 0. It has taken the
+  area for the m/z, with no warning, and `:save` writes `2,15000.00000,,,,,,,`.
+
+It takes a file in which every row has as many words as the header. These go wrong too, as `printf`
+writes them. The first loads 15000 as the m/z, and the second, a table with row numbers, loads 1.
+
+    RT (min)  m/z       Area   Acquired\n3.2       195.0877  15000  2027-01-07 14:30\n
+            mz intensity RT (min)\n1 195.0877     15000      3.2\n
+
+This one loads 48 as the intensity, so `--floor 1000` ignores a peak of 15000:
+
+    "mz" "RT min" "intensity" "SN" "sample"\n195.0877 3.2 15000 48 "QC 1"\n
+
+**2. The count of matches that aren't offered has no commas.** This is only cosmetic.
+
+    (echo name,formula; seq -f 'Compound %g,CH4' 20000) > many.csv
+    echo comp | tmp/main --catalog many.csv
+
+- **The right answer** ends `to see the other 19,990.`, since NOTES.md says that counts in replies
+  have commas.
+- **The program** says `to see the other 19990.` test/run.sh expects that form too.
+
+### For the owner to decide
+Each of these follows a written rule, or has none, but could hurt a user. The worst is first.
+
+1. **Should a piped script go on to `:save` after a refused `:load`?** Pipe in `:load a.txt`,
+   `:save a.csv`, `:load b.txt` and `:save b.csv`, where b.txt has a bad row. The load's error is
+   printed and the exit code is 1, but b.csv is written with a.txt's peaks, and nothing in it says so.
+   Running the script again with b.txt mended can't replace it.
+2. **Should decimal commas be refused under a header that has a unit?** `m/z, Da` over `195,0877` loads
+   as m/z 195. So does `m/z, Da;Intensity` over `195,0877;15000`. README.md asks for decimal points,
+   but only a list with no header is checked for commas.
+3. **Should `NaN`, `ND` or `UNK` pass for a formula?** They often mark a missing value, but each spells
+   elements. With the row `Caffeine,NaN`, the catalog loads, and `:annotate` misses caffeine's peaks
+   with no warning. `NA` is refused.
+4. **Should a TSV catalog allow a quote within a name?** One row such as
+   `Vitexin 2"-O-rhamnoside<TAB>C27H30O14` stops the shell from starting, with `an unquoted cell
+   contains a quote`. TSV is often written with no quoting, and README.md doesn't say how to mend it.
+5. **Should Ctrl-C during `:annotate` end the shell?** At the prompt it drops the line, but during the
+   work it ends the program, and the settings and history are lost. The wait can be long: 50,000
+   compounds against three peaks took 2 s at charge 2, and 38 s at charge 10.
+
+This review had no outside source for the masses either.
