@@ -687,6 +687,64 @@ test "of two shells that save to one name, the later is refused" with scenarios 
   })
 }
 
+fn with_bad_run(scene: fn()) {
+  with_tool(() => {
+    scenarios.write_file("c.csv", "name,formula\nCaffeine,C8H10N4O2\n")
+    scenarios.write_file("a.txt", "195.0877 15000\n")
+    scenarios.write_file("b.txt", "217.0700 900\nabc 4\n")
+    scenarios.write_file("mended.txt", "217.0700 900\n300.5000 4\n")
+    scene()
+  })
+}
+
+const caffeine_options = "--catalog c.csv --charge 1"
+const save_refused = "adducts: nothing is saved, since the last :load was refused\n"
+
+test "a script doesn't save earlier peaks in place of a list that was refused" with scenarios {
+  with_bad_run(() => {
+    finished = run_command(
+      caffeine_options,
+      input: ":load a.txt\n:save a.csv\n:load b.txt\n:save b.csv\n:annotate\n:save again.csv\n"
+        + ":load mended.txt\n:save m.csv\n",
+    )
+    expect scenarios.read_file(each("b.csv", "again.csv")) is none
+    expect finished.exit_code == 1
+    expect finished.stderr
+      == "adducts: b.txt: line 2: \"abc\" isn't an m/z\n" + save_refused.repeat(2)
+    expect finished.stdout == """
+      Loaded 1 peak from a.txt.
+      Saved 1 row to a.csv.
+      line   observed  intensity  compound  ion     formula     expected    ppm  13C
+         1  195.08770      15000  Caffeine  [M+H]+  C8H11N4O2  195.08765  +0.25  no
+      1 of 1 peak explained within 5 ppm in a.txt, 0 with 13C
+      Loaded 2 peaks from mended.txt.
+      Saved 2 rows to m.csv.
+
+      """
+  })
+}
+
+test "a :load with a missing file or no name stops a save, and other refusals don't"
+    with scenarios {
+  with_bad_run(() => {
+    finished = run_command(
+      "{caffeine_options} --peaks mended.txt",
+      input: ":ppm wide\n:save b.csv\n:load missing.txt\n:save x.csv\n:load a.txt\n:load\n"
+        + ":save y.csv\n:load a.txt\n:save again.csv\n",
+    )
+    expect scenarios.read_file(each("x.csv", "y.csv")) is none
+    expect finished.exit_code == 1 and finished.stderr.count(save_refused) == 2
+    expect finished.stdout == """
+      Loaded 2 peaks from mended.txt.
+      Saved 2 rows to b.csv.
+      Loaded 1 peak from a.txt.
+      Loaded 1 peak from a.txt.
+      Saved 1 row to again.csv.
+
+      """
+  })
+}
+
 fn with_noisy_run(scene: fn()) {
   with_tool(() => {
     scenarios.write_file("c.csv", "name,formula\nCaffeine,C8H10N4O2\nGlucose,C6H12O6\n")
@@ -1093,6 +1151,16 @@ test "a terminal with no cursor control reads plain lines" with scenarios {
   with_tool(() => {
     shell = start_command("TERM=dumb", has_terminal: true)
     press(shell, ":ppm 3\r", "The tolerance is 3 ppm.")
+  })
+}
+
+test "at any terminal, the earlier peaks can be saved after a refused :load" with scenarios {
+  with_bad_run(() => {
+    (setting, greeting) = each(("", "adducts>"), ("TERM=dumb", "or :help."))
+    shell = start_command("{setting} {caffeine_options} --peaks a.txt", has_terminal: true)
+    press(shell, "", greeting)
+    press(shell, ":load b.txt\r", "isn't an m/z")
+    press(shell, ":save a.csv\r", "Saved 1 row to a.csv.")
   })
 }
 
