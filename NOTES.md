@@ -24,6 +24,7 @@
 11. A peak under my floor is never a hit, or evidence for one.
 12. Lowering the floor or turning it off brings peaks back without another load. With it off, every
     answer is as if there had never been one.
+13. A script never saves earlier peaks in place of a list that was refused.
 
 ## Other rules
 - A count can't have a leading zero, since C02 is likely a mistyped CO2.

@@ -139,8 +139,19 @@ fn run_line(edit shell: Session, line: Str) -> Outcome {
   :answered
 }
 
+// True if a list has been loaded since each :load that had a bad file, or named none.
+spec fn has_loaded_since_refusals() -> Bool {
+  (after load_peaks(_, _) failed _ { load_peaks returned _ })
+    and after commands.parse(_) failed :usage(:load) { load_peaks returned _ }
+}
+
 // Nobody may be watching a script, so a refused line shows in the exit code.
-fn run_script(edit shell: Session) -> u8 {
+fn run_script(edit shell: Session, is_piped: Bool) -> u8 {
+  // A script never saves earlier peaks in place of a list that was refused.
+  claim before io.save_new(_, _, _) {
+    if is_piped { has_loaded_since_refusals() }
+  }
+
   var input = io.stdin(), exit_code: u8 = 0
   while input.read_line() is some(line) {
     match run_line(edit shell, line.utf8_lossy()) {
@@ -183,12 +194,15 @@ fn run_editor(edit shell: Session) {
 
 fn run(take shell: Session, news: Str) -> u8 {
   io.write_stdout(news)
-  if not Terminal.is_terminal(:input) { return run_script(edit shell) }
+  if not Terminal.is_terminal(:input) { return run_script(edit shell, is_piped: true) }
 
   io.write_stdout(
     "{shell.catalog_size().with_noun("compound", "compounds")}. Type part of a name, or :help.\n"
   )
-  run_editor(edit shell) catch terminal.NoTerminal(_) { return run_script(edit shell) }
+  run_editor(edit shell) catch terminal.NoTerminal(_) {
+    return run_script(edit shell, is_piped: false)
+  }
+
   0
 }
 

@@ -987,6 +987,13 @@ test "any commands print what the model does, once there are hits" (steps: Steps
   )
 }
 
+test "a script saves as the model does, whatever follows a refused :load" (
+  way: shell_model.BadLoad,
+  steps: Steps,
+) with scenarios {
+  check_against_model([Step.load(:narrow), :load_badly(way)] + steps + [Step.save])
+}
+
 test "any list is annotated and saved as the model does, at any settings" with scenarios {
   check_against_model([
     Step.load(each(PeakFile.all)),

@@ -47,6 +47,16 @@ pub table Floor | typed: Str | value: F64? {
 
 fn Floor.ignores(self, at: Int) -> Bool { @value is some(lowest) and F64(at) < lowest }
 
+// Each of these is a way for a :load to be refused.
+pub table BadLoad | line: Str {
+  bad_row         | ":load bad"
+  missing_file    | ":load missing"
+  folder          | ":load ."
+  no_name         | ":load"
+  blank_name      | " :load  "
+  tab_before_name | ":load\tnarrow"
+}
+
 type Charge = Int where 1 <= it <= 3
 type Choice = Int where 0 <= it <= 3
 
@@ -55,7 +65,7 @@ pub type Step =
   | search(Part)
   | choose(Choice)
   | load(PeakFile)
-  | load_bad_file
+  | load_badly(BadLoad)
   | unload
   | ppm(Tolerance)
   | floor(Floor)
@@ -76,7 +86,7 @@ pub fn Step.line(self) -> Text {
     :search(part) => part.name
     :choose(number) => "{number}"
     :load(file) => ":load {file.name}"
-    :load_bad_file => ":load bad"
+    :load_badly(way) => way.line
     :unload => ":unload"
     :ppm(tolerance) => ":ppm {tolerance.ppm}"
     :floor(floor) => ":floor {floor.typed}"
@@ -108,6 +118,7 @@ pub data Shell {
   offered: List<Compound> = [],
   picked: Compound? = none,
   loaded: PeakFile? = none,
+  is_last_load_refused: Bool = false,
   ppm: F64 = 5.0,
   floor: Floor = :off,
   charge: Int = 2,
@@ -271,10 +282,14 @@ pub fn Shell.run(edit self, step: Step) {
     }
     :load(file) => {
       @loaded = file
+      @is_last_load_refused = false
       @printed.push("Loaded {file.positions.size} peaks from {file.name}.")
       @print_tables(false, true)
     }
-    :load_bad_file => @refusals += 1
+    :load_badly(_) => {
+      @is_last_load_refused = true
+      @refusals += 1
+    }
     :unload => if @loaded.take() is some(file) {
       @printed.push("Unloaded {file.name}.")
     } else {
@@ -307,6 +322,10 @@ pub fn Shell.run(edit self, step: Step) {
       @print_tables(false, true)
     }
     :annotate => if @loaded is some(file) { @print_annotation(file) } else { @refusals += 1 }
-    :save => if @saved is none and @loaded is some(file) { @save(file) } else { @refusals += 1 }
+    :save => if @saved is none and not @is_last_load_refused and @loaded is some(file) {
+      @save(file)
+    } else {
+      @refusals += 1
+    }
   }
 }
