@@ -4,6 +4,8 @@
 - Should `:save` leave out the peaks under the floor? The floor's ticket has them ignored as if their
   lines were blank, but doesn't mention `:save`, and rule 8 says that the saved file has every loaded
   peak. So they're kept, each as an unexplained peak is. To leave them out, rule 8 has to change.
+- Should a mistyped command, such as `:laod b.txt`, stop a script's next `:save` too? Only a refused
+  `:load` does, so that `:save` writes the earlier peaks, though the exit code is 1.
 
 ## Rules that must always hold
 1. A formula is accepted only if every element is in the table and every count is a positive
@@ -56,6 +58,8 @@
 - A quoted cell in a peak list may not span lines.
 - A list that may have decimal commas is refused at its first peak's line.
 - `:load` and `:save` take the rest of the line as the path, with no quotes and no `~`.
+- A line whose first word is `:load` counts as a refused `:load` even if a tab follows that word, and
+  the reply is that there's no such command.
 - The history isn't saved, so it lasts for one session.
 - An M+1's m/z is rounded once, to nine places, after dividing by the charge.
 - Two lines with the same m/z are two peaks, so at a wide tolerance each can be the other's M+1.

@@ -58,6 +58,18 @@ pub fn parse(line: Str) -> Command {
   verb.with_operand((rest else "").trim()) else fail CommandError.usage(verb)
 }
 
+// True if the line is a :load, even one that `parse` refuses, such as for a tab before its file.
+pub fn is_load(line: Str) -> Bool {
+  command = parse(line) catch e {
+    return match e {
+      :unknown(word) => unicode.words(word).first() == "load"
+      :usage(verb) => verb is :load
+    }
+  }
+
+  command is :load(_)
+}
+
 // Returns none if the operand doesn't suit the verb.
 fn Verb.with_operand(self, operand: Str) -> Command? {
   if operand.is_empty() != @operand.is_empty() { return none }

@@ -103,7 +103,7 @@ fn start(options: Options) -> (Session, Text) {
 }
 
 // Returns the text to print, or none if the line asks to quit.
-fn answer(edit shell: Session, line: Str) -> Text? {
+fn answer(edit shell: Session, line: Str, may_save: Bool) -> Text? {
   match commands.parse(line) {
     :nothing => ""
     :select(typed) => shell.select(typed)
@@ -116,6 +116,7 @@ fn answer(edit shell: Session, line: Str) -> Text? {
     :ions => shell.show_ions()
     :hits => shell.show_hits()
     :annotate => shell.show_annotation()
+    :save(_) if not may_save => fail mistake("nothing is saved, since the last :load was refused")
     :save(name) => save_annotation(shell, typed_path(name))
     :help => commands.help()
     :quit => none
@@ -124,8 +125,8 @@ fn answer(edit shell: Session, line: Str) -> Text? {
 
 type Outcome = answered | refused | quit
 
-fn run_line(edit shell: Session, line: Str) -> Outcome {
-  reply = answer(edit shell, line) catch e {
+fn run_line(edit shell: Session, line: Str, may_save: Bool) -> Outcome {
+  reply = answer(edit shell, line, may_save) catch e {
     match e {
       Mistake(found) => found.print()
       commands.CommandError(error) => mistake("{error}").print()
@@ -145,16 +146,22 @@ spec fn has_loaded_since_refusals() -> Bool {
     and after commands.parse(_) failed :usage(:load) { load_peaks returned _ }
 }
 
-// Nobody may be watching a script, so a refused line shows in the exit code.
+// Nobody may be watching a script, so a refused line shows in the exit code. A terminal with no
+// cursor control is read here too, but there a refused :load is seen, and doesn't stop a :save.
 fn run_script(edit shell: Session, is_piped: Bool) -> u8 {
   // A script never saves earlier peaks in place of a list that was refused.
   claim before io.save_new(_, _, _) {
     if is_piped { has_loaded_since_refusals() }
   }
 
-  var input = io.stdin(), exit_code: u8 = 0
-  while input.read_line() is some(line) {
-    match run_line(edit shell, line.utf8_lossy()) {
+  var input = io.stdin(), exit_code: u8 = 0, may_save = true
+  while input.read_line() is some(bytes) {
+    invariant if is_piped and may_save { has_loaded_since_refusals() }
+
+    line = bytes.utf8_lossy()
+    outcome = run_line(edit shell, line, may_save)
+    if is_piped and commands.is_load(line) { may_save = outcome is :answered }
+    match outcome {
       :answered => {}
       :refused => exit_code = 1
       :quit => break
@@ -184,7 +191,7 @@ fn run_editor(edit shell: Session) {
     match entered {
       // A paste may have several lines.
       :text(text) => for line in text.lines() {
-        if run_line(edit shell, line) is :quit { return }
+        if run_line(edit shell, line, may_save: true) is :quit { return }
       }
       :interrupted => {}
       :eof => return

@@ -169,7 +169,7 @@ fn shell_with(catalog_text: Str) -> Session {
 }
 
 fn reply_to(edit shell: Session, line: Str) -> Text {
-  answer(edit shell, line) else panic("it shouldn't quit")
+  answer(edit shell, line, may_save: true) else panic("it shouldn't quit")
 }
 
 test "each number that's offered picks the compound beside it" {
