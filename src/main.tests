@@ -1098,6 +1098,32 @@ test "a peak that starts with # isn't dropped for a later # and a space" with sc
   })
 }
 
+const use_tabs_or_commas =
+  "a column's name seems to have a space in it: use tabs or commas between the cells\n"
+
+test "a quoted name with a space doesn't let another column load as the m/z" with scenarios {
+  with_tool(() => {
+    scenarios.write_file(
+      "run.txt",
+      "\"RT min\" \"mz\" \"area\" \"sample\"\n3.2 195.0877 15000 \"QC 1\"\n",
+    )
+    expect run_command("--peaks run.txt", input: "caffeine\n")
+      == CommandResult { exit_code: 2, stderr: "adducts: run.txt: line 1: {use_tabs_or_commas}" }
+  })
+}
+
+test "a name that spaces would split is refused at the header's line" with scenarios {
+  with_tool(() => {
+    (line, text) = each(
+      (1, "RT (min)  m/z       Area   Acquired\n3.2       195.0877  15000  2027-01-07 14:30\n"),
+      (2, "# QC\n        mz intensity RT [min]\n1 195.0877     15000      3.2\n"),
+      (1, "\"mz\" \"RT min\" \"intensity\" \"SN\" \"sample\"\n195.0877 3.2 15000 48 \"QC 1\"\n"),
+    )
+    scenarios.write_file("run.txt", text)
+    expect refusal(":load run.txt\n") == "adducts: run.txt: line {line}: {use_tabs_or_commas}"
+  })
+}
+
 fn screen(shell: HostProcess) -> Text {
   var pane = tui.Pane.new(80, 24, 0)
   _ = pane.push(shell.terminal_output().bytes)

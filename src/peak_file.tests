@@ -74,6 +74,16 @@ test "a header says which columns to read" {
   expect readings(text) == two_peaks
 }
 
+test "names may have quotes and units, if spaces don't split them" {
+  text = each(
+    "\"rt\" \"mz\" \"intensity\"\n3.2 195.0877 15000\n",
+    "RT(min) m/z intensity sample\n3.2 195.0877 15000 QC1\n",
+    "RT (min)\tm/z\tintensity\t\"sample name\"\n3.2\t195.0877\t15000\tQC 1\n",
+    "\"rt mz intensity\n3.2 195.0877 15000\n",
+  )
+  expect parse(text).peaks == [Peak { line: 2, mz: 195.0877, intensity: "15000" }]
+}
+
 test "a header that starts with # doesn't let another column pass for the m/z" {
   text = each("#\tm/z\n1\t195.0877\n", "# rt,mz\n3.2,195.0877\n", "#intensity mz\n1000 195.0877\n")
   expect parse(text) fails BadLine { line: 2, problem: :header_in_comment }
