@@ -226,6 +226,51 @@ test "the m/z is read from the column that the file calls so, or the file is ref
   expect found.peaks.map(peak => peak.mz) == [195.0877]
 }
 
+// A bare name of two words, such as Ret time, isn't here, since nothing tells it from two names.
+table Column   | heading: Str {
+  plain        | "rt"
+  quoted       | "\"rt\""
+  with_unit    | "RT(min)"
+  quoted_unit  | "\"(min)\""
+  quoted_words | "\"RT min\""
+  quoted_mz    | "\"mz error\""
+  space_first  | "\" rt\""
+  space_last   | "\"rt \""
+  inner_quotes | "\"5\"\" tube no\""
+  parentheses  | "RT (min)"
+  brackets     | "RT  [min]"
+}
+
+table Value | text: Str {
+  number    | "3.2"
+  quoted    | "\"QC 1\""
+  date      | "2027-01-07 14:30"
+  phrase    | "1 of 2"
+}
+
+type OtherColumns = List<(Column, Value)> where it.size <= 3
+
+test "a table gives the m/z and intensity that are under those names, or is refused" (
+  others: OtherColumns,
+) {
+  var columns = others.map(((column, value)) => (Text(column.heading), Text(value.text)))
+  columns.insert(each(0..=columns.size), (each("m/z", "\"mz\""), "195.0877"))
+  columns.insert(each(0..=columns.size), ("intensity", "15000"))
+  (names, cells) = (columns.map(column => column.0), columns.map(column => column.1))
+  separator = each(" ", "\t", ",")
+
+  // Some programs number the rows, and give that column no name.
+  row_number = each("", "1{separator}")
+  has_split_name = separator == " " and names.any(name => name.has(' '))
+  has_split_cell = separator == " " and cells.any(cell => cell.has(' '))
+  found = parse("{names.join(separator)}\n{row_number}{cells.join(separator)}") catch _ {
+    expect has_split_name or has_split_cell or row_number != ""
+    return
+  }
+
+  expect found.peaks == [Peak { line: 2, mz: 195.0877, intensity: "15000" }]
+}
+
 test "a row that has an m/z is read or refused, whatever its other cells hold" {
   label = each("a", "#", "#1", "#N/A", " #N/A", "\"#1\"")
   rest = each<List<Text>>([], [""], ["40"], ["#N/A"], ["4\"0"], ["\"40"], ["40", "more"])
