@@ -56,6 +56,7 @@
 - A catalog whose header spans lines is refused if no row follows, since a stray quote in the header
   may have taken in all the rows.
 - A quoted cell in a peak list may not span lines.
+- A header's name only counts as quoted if it's in double quotes that are closed, as in CSV.
 - A list that may have decimal commas is refused at its first peak's line.
 - `:load` and `:save` take the rest of the line as the path, with no quotes and no `~`.
 - A line whose first word is `:load` counts as a refused `:load` even if a tab follows that word, and

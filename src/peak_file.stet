@@ -14,6 +14,7 @@ pub type Problem =
   | header_in_comment
   | needs_header
   | decimal_comma
+  | space_in_name
   | several_mz_columns
   | wrong_width(Int)  // It holds the number of columns in the first row.
   | bad_mz(Text)
@@ -30,6 +31,8 @@ pub BadLine is Shown {
         + "and a header can't start with #"
       :decimal_comma =>
         "the comma may be a decimal comma: use a decimal point, or add the header mz,intensity"
+      :space_in_name =>
+        "a column's name seems to have a space in it: use tabs or commas between the cells"
       :several_mz_columns => "more than one column is called mz or m/z"
       :wrong_width(width) => "expected {width.with_noun("column", "columns")}, as in the first row"
       :bad_mz(cell) => "\"{cell}\" isn't an m/z"
@@ -58,6 +61,18 @@ fn split_cells(line: Str, separator: csv.Separator?) -> List<Text> {
 
 fn is_mz_name(name: Str) -> Bool { name == "mz" or name == "m/z" }
 
+// True if one name seems to be several of the header's words, as "RT min" and RT (min) are.
+fn has_split_name(header: Str) -> Bool {
+  var is_in_quotes = false
+  for word in header.words() {
+    if word.starts_with("(") or word.starts_with("[") { return true }
+    if is_in_quotes and word.has('"') { return true }
+    if word.starts_with("\"") and word.count("\"") % 2 == 1 { is_in_quotes = true }
+  }
+
+  false
+}
+
 // Only a row that names the m/z column is a header, so a mistyped first peak isn't skipped as one.
 fn Layout.of(first_row: Str) -> Layout {
   claim if succeeds and result.has_header {
@@ -77,8 +92,9 @@ fn Layout.of(first_row: Str) -> Layout {
 
   names = split_cells(first_row, separator).map(cell => cell.trim_chars("\"").lower_ascii())
   width = names.size
-  if names.count(name => is_mz_name(name)) > 1 { fail Problem.several_mz_columns }
   if names.find_where(name => is_mz_name(name)) is some(mz_column) {
+    if separator is none and has_split_name(first_row) { fail Problem.space_in_name }
+    if names.count(name => is_mz_name(name)) > 1 { fail Problem.several_mz_columns }
     intensity_column = names.find("intensity")
     return Layout { separator, width, has_header: true, mz_column, intensity_column }
   }

@@ -271,6 +271,14 @@ test "a table gives the m/z and intensity that are under those names, or is refu
   expect found.peaks == [Peak { line: 2, mz: 195.0877, intensity: "15000" }]
 }
 
+test "a name with a space is refused at the header, whatever the rows hold" {
+  name = each(Column.all.filter(column => column.heading.has(' '))).heading
+  expect parse("\n{each("mz {name}", "{name} mz")}\n{each("", "1 2", "1 2 3")}") fails BadLine {
+    line: 2,
+    problem: :space_in_name,
+  }
+}
+
 test "a row that has an m/z is read or refused, whatever its other cells hold" {
   label = each("a", "#", "#1", "#N/A", " #N/A", "\"#1\"")
   rest = each<List<Text>>([], [""], ["40"], ["#N/A"], ["4\"0"], ["\"40"], ["40", "more"])
