@@ -89,6 +89,28 @@ test "a header that starts with # doesn't let another column pass for the m/z" {
   expect parse(text) fails BadLine { line: 2, problem: :header_in_comment }
 }
 
+test "a comment that ends in m/z stops two columns with no header from loading" {
+  (line, text) = each(
+    (2, "# \"rt\",\"mz\"\n3.2,195.0877\n"),
+    (2, "#\trt\tmz\n3.2\t195.0877\n"),
+    (3, "# rt\tMZ\t\n# QC 1\n3.2\t195.0877\n"),
+    (2, "# RT (min)  m/z\n3.2  195.0877\n"),
+    (2, "# sorted by m/z\n195.0877 15000\n"),
+  )
+  expect parse(text) fails BadLine { line: reported, problem: :header_in_comment }
+    and reported == line
+}
+
+test "other comments that mention the m/z are skipped" {
+  text = each(
+    "# sorted by m/z\nmz intensity\n195.0877 15000\n",
+    "# precursor m/z 195.1\n# m/z intensity\n195.0877 15000\n",
+    "\n\n195.0877 15000\n# sorted by m/z\n",
+  )
+  expect parse(text).peaks == [Peak { line: 3, mz: 195.0877, intensity: "15000" }]
+  expect parse("# sorted by m/z\n195.0877\n217.0700\n").peaks.size == 2
+}
+
 test "the intensity is optional" {
   expect readings(each("195.0877", "mz,intensity\n195.0877,", "rt,mz\n3.2,195.0877"))
     == [Reading { mz: 195.0877, intensity: none }]
