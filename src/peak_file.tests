@@ -248,6 +248,64 @@ test "the m/z is read from the column that the file calls so, or the file is ref
   expect found.peaks.map(peak => peak.mz) == [195.0877]
 }
 
+table Word   | text: Str   | is_mz: Bool {
+  mz         | "mz"        | true
+  slashed    | "m/z"       | true
+  capitals   | "M/Z"       | true
+  mixed_case | "Mz"        | true
+  time       | "rt"        | false
+  unit       | "(min)"     | false
+  intensity  | "intensity" | false
+  longer     | "mzML"      | false
+  joined     | "exact_mz"  | false
+}
+
+table Mark | text: Str {
+  space    | " "
+  tab      | "\t"
+  comma    | ","
+  quote    | "\""
+  hash     | "#"
+}
+
+type Gap = List<Mark> where it.size <= 3
+
+data Comment { start: Gap, words: Words, end: Gap }
+
+// Each word after the first is written after its mark and its gap.
+type Words = List<(Word, Mark, Gap)> where it.size <= 3
+type Comments = List<Comment> where it.size <= 3
+
+fn gap_text(gap: Gap) -> Text { gap.map(mark => mark.text).join("") }
+
+fn Comment.line(self) -> Text {
+  var line = "#{gap_text(@start)}"
+  for at, (word, mark, gap) in @words {
+    if at > 0 { line.add(mark.text + gap_text(gap)) }
+    line.add(word.text)
+  }
+
+  line + gap_text(@end) + "\n"
+}
+
+test "a list is refused just when a comment above may call its second column m/z" (
+  comments: Comments,
+) {
+  text = comments.map(comment => comment.line()).join("")
+  separator = each(" ", "\t", ",")
+  row = "3.2{separator}195.0877\n"
+  if comments.any(comment => comment.words.last() is some((word, _, _)) and word.is_mz) {
+    expect parse(text + row) fails BadLine { line, problem: :header_in_comment }
+      and line == comments.size + 1
+  } else {
+    expect readings(text + row) == [Reading { mz: 3.2, intensity: "195.0877" }]
+  }
+
+  // With a header, one column or no comment above, the m/z isn't in doubt.
+  clear = each("{text}rt{separator}mz\n{row}", "{text}195.0877", "195.0877{separator}40\n{text}")
+  expect parse(clear).peaks.map(peak => peak.mz) == [195.0877]
+}
+
 // A bare name of two words, such as Ret time, isn't here, since nothing tells it from two names.
 table Column   | heading: Str {
   plain        | "rt"
