@@ -57,7 +57,7 @@
   may have taken in all the rows.
 - A quoted cell in a peak list may not span lines.
 - A header's name only counts as quoted if it's in double quotes that are closed, as in CSV.
-- A list that may have decimal commas is refused at its first peak's line.
+- A list that may have decimal commas, or a header in a comment, is refused at its first peak's line.
 - `:load` and `:save` take the rest of the line as the path, with no quotes and no `~`.
 - A line whose first word is `:load` counts as a refused `:load` even if a tab follows that word, and
   the reply is that there's no such command.

@@ -26,7 +26,8 @@ pub BadLine is Shown {
       :bad_csv(kind) => "{kind.message()}"
       :unusual_line_break => "lines have to end in LF, CR LF or CR"
       :comment_or_peak => "this may be a peak or a comment: remove the #, or put a space after it"
-      :header_in_comment => "a comment above calls the second column m/z: remove the # from it"
+      :header_in_comment =>
+        "a comment above calls the second column m/z: remove the # from it, or add a header"
       :needs_header => "more than two columns need a header that calls one of them mz or m/z, "
         + "and a header can't start with #"
       :decimal_comma =>
@@ -140,13 +141,13 @@ fn Layout.may_be_peak(self, comment: Str) -> Bool {
   cells.get(@mz_column) is some(cell) and parse_mz(cell) is not none
 }
 
-// True if the comment would be a header for these rows, but puts the m/z in another column. Its #
-// may be a mark, as in "# rt,mz", or the name of a column of row numbers, as in "#,m/z".
-fn Layout.is_contradicted_by(self, comment: Str) -> Bool {
-  [comment, comment.trim_start().trim_chars("#")].any(header => {
-    named = Layout.of(header) catch _ { return false }
-    named.has_header and named.width == @width and named.mz_column != @mz_column
-  })
+const between_words = ascii_set(" \t\u{c},\"#")
+
+// Over two columns, such a comment may be a header that puts the m/z second, as "# rt,mz" and
+// "#,m/z" are. Its cells aren't counted, since a name may be several words.
+fn ends_in_mz_name(comment: Str) -> Bool {
+  comment.split_in(between_words).last_where(word => not word.is_empty()) is some(last)
+    and is_mz_name(last.lower_ascii())
 }
 
 const byte_order_mark = "\u{feff}"
@@ -244,7 +245,7 @@ fn read_peaks(body: Str) -> List<Peak> {
       } else {
         first = Layout.of(line)
         if not first.has_header {
-          if lines[..at].any(above => first.is_contradicted_by(above)) {
+          if first.width == 2 and lines[..at].any(above => ends_in_mz_name(above)) {
             fail Problem.header_in_comment
           }
 

@@ -95,6 +95,7 @@ test "a comment that ends in m/z stops two columns with no header from loading" 
     (2, "#\trt\tmz\n3.2\t195.0877\n"),
     (3, "# rt\tMZ\t\n# QC 1\n3.2\t195.0877\n"),
     (2, "# RT (min)  m/z\n3.2  195.0877\n"),
+    (2, "# rt mz\u{c}\n3.2 195.0877\n"),
     (2, "# sorted by m/z\n195.0877 15000\n"),
   )
   expect parse(text) fails BadLine { line: reported, problem: :header_in_comment }
@@ -145,11 +146,15 @@ fn refusal(text: Str) -> Text {
 test refusal {
   "1\u{c}2"     => "line 1: lines have to end in LF, CR LF or CR"
   "id,mz\n#1,2" => "line 2: this may be a peak or a comment: remove the #, or put a space after it"
-  "#,mz\n1,2"   => "line 2: a comment above calls the second column m/z: remove the # from it"
   "mz,m/z"      => "line 1: more than one column is called mz or m/z"
   "1\n2 3"      => "line 2: expected 1 column, as in the first row"
   "1 high"      => "line 1: \"high\" isn't an intensity"
   "1,\"2"       => "line 1: {csv.ErrorKind.unclosed_quote.message()}"
+}
+
+test "a comment that may be a header can be made one, or be given one" {
+  expect refusal("#,mz\n1,2")
+    == "line 2: a comment above calls the second column m/z: remove the # from it, or add a header"
 }
 
 test "three columns need a header, which can't start with #" {
@@ -239,8 +244,9 @@ test "the m/z is read from the column that the file calls so, or the file is ref
   header = mark + names.join(between_names)
 
   is_plain = not header.has('#') and between_names == between_cells
-  is_in_usual_order = mark != "" and names[0] == "mz"
-  found = parse("# run 7\n{header}\n# sorted by m/z\n{cells.join(between_cells)}") catch _ {
+  note = each("# sorted by m/z", "# m/z is sorted")
+  is_in_usual_order = mark != "" and names[0] == "mz" and not note.ends_with("m/z")
+  found = parse("# run 7\n{header}\n{note}\n{cells.join(between_cells)}") catch _ {
     expect not is_plain and not is_in_usual_order
     return
   }
