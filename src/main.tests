@@ -290,6 +290,20 @@ test "a bad catalog or option stops the shell from starting" with scenarios {
   })
 }
 
+test "NaN in place of a formula stops the shell from starting" with scenarios {
+  with_tool(() => {
+    scenarios.write_file("c.csv", "name,formula\nGlucose,C6H12O6\nCaffeine,NaN\n")
+    expect run_command("--catalog c.csv", input: "caffeine\n") == CommandResult {
+      exit_code: 2,
+      stderr: "adducts: c.csv: line 3: NaN looks like a missing formula\n",
+    }
+
+    scenarios.write_file("c.csv", "name,formula\nX1,NaN3\nX2,ND3\nX3,NO\nX4,Na\n")
+    expect output("--catalog c.csv", "x\n")
+      == "1  X1  NaN3\n2  X2  ND3\n3  X3  NO\n4  X4  Na\nType a number to pick one.\n"
+  })
+}
+
 test "stray quotes stop the shell from starting, and honest ones don't" with scenarios {
   with_tool(() => {
     scenarios.write_file(
