@@ -46,6 +46,25 @@ test "every bad row is reported" {
   ]
 }
 
+// What spreadsheets, R, pandas, databases and people write where they have no value.
+const missing_values: List<Text> = [
+  "", "-", "?", ".", "0", "NA", "N/A", "n/a", "#N/A", "<NA>", "NaN", "nan", "NAN", "ND", "n.d.",
+  "NULL", "null", "None", "NONE", "TBD", "UNK", "unk", "UNKNOWN", "Unknown",
+]
+
+test "a mark for a missing value never loads as a formula" {
+  (mark, separator) = (each(missing_values), each(",", "\t"))
+  cell = each("{mark}", " {mark} ", "\"{mark}\"")
+  text = "name,formula\nA,{cell}\nWater,H2O\nB,{cell}\n".replace(",", separator)
+  expect parse(text) fails BadCatalog { rows } and rows.map(row => row.line) == [2, 4]
+}
+
+test "a formula loads even if it has such a mark in it, or the same atoms" {
+  mark = each("NaN", "ND", "UNK", "UNKNOWN")
+  text = each("{mark}1", "{mark}3", "{mark}O", "C{mark}", "{mark}{mark}")
+  expect parse("name,formula\n{mark},{text}").formulas == [formula.parse(text)]
+}
+
 test "counts that add up past an Int are refused" {
   expect problems("name,formula\nA,C9223372036854775807C9223372036854775807")
     == ["line 2: the formula has more than 10,000,000 atoms"]
