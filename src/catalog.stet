@@ -8,6 +8,9 @@ import ./line_breaks { may_be_several_lines }
 // A trimer of this many atoms of the heaviest element still fits in a Mass. Titin has 540,000.
 const max_atoms = 10_000_000
 
+// These spell elements, but are far likelier to stand where a formula is missing.
+const placeholders: List<Text> = ["NaN", "ND", "UNK", "UNKNOWN"]
+
 pub data Compound { name: Text, formula: Formula }
 
 // The names are a list of their own, since that's what the fuzzy search takes.
@@ -21,6 +24,7 @@ pub type Problem =
   | missing_columns
   | blank_name
   | line_break_in_name  // At the prompt, it would be two commands.
+  | missing_formula(Text)
   | bad_formula(FormulaError)
   | too_many_atoms
 
@@ -35,6 +39,7 @@ pub BadRow is Shown {
       :missing_columns => "expected a header with the columns name and formula"
       :blank_name => "the name is blank"
       :line_break_in_name => "the name has a line break"
+      :missing_formula(placeholder) => "{placeholder} looks like a missing formula"
       :bad_formula(error) => "{error}"
       :too_many_atoms => "the formula has more than {max_atoms.with_commas()} atoms"
     }
@@ -55,6 +60,7 @@ fn Catalog.add(edit self, name: Str, formula_text: Str) {
 
   if name.is_empty() { fail Problem.blank_name }
   if name.has('\n') or name.has('\r') { fail Problem.line_break_in_name }
+  if placeholders.has(formula_text) { fail Problem.missing_formula(formula_text) }
   parsed = formula.parse(formula_text) catch e { fail Problem.bad_formula(e) }
   if parsed.terms.sum(term => i128(term.count)) > max_atoms { fail Problem.too_many_atoms }
 

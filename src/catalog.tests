@@ -59,6 +59,11 @@ test "a mark for a missing value never loads as a formula" {
   expect parse(text) fails BadCatalog { rows } and rows.map(row => row.line) == [2, 4]
 }
 
+test "a mark that spells elements is called a missing formula" {
+  mark = each("NaN", "ND", "UNK", "UNKNOWN")
+  expect problems("name,formula\nA,{mark}") == ["line 2: {mark} looks like a missing formula"]
+}
+
 test "a formula loads even if it has such a mark in it, or the same atoms" {
   mark = each("NaN", "ND", "UNK", "UNKNOWN")
   text = each("{mark}1", "{mark}3", "{mark}O", "C{mark}", "{mark}{mark}")
