@@ -191,6 +191,14 @@ test "a match is offered from the end of a long catalog" with scenarios {
   })
 }
 
+test "the count of matches that aren't offered has commas" with scenarios {
+  with_tool(() => {
+    scenarios.write_file("c.csv", "name,formula\n{fillers(1010).join("")}")
+    expect output("--catalog c.csv", "x\n")
+      .ends_with("\nType a number to pick one, or more of the name to see the other 1,000.\n")
+  })
+}
+
 test "every match is offered, up to ten, wherever it is in the catalog" (places: [u16; 12]) {
   // These names match equally well, so they keep the catalog's order.
   var rows = fillers(each(0, 2000))

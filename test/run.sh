@@ -34,7 +34,7 @@ expect_line '^\[3M+H\]+ *HU30000000 *7141523653.00728 *9000000000.00000 *+260235
 awk 'BEGIN { print "name,formula"; for (i = 1; i <= 1000000; i++) print "Compound " i ",C8H10N4O2" }' > large.csv
 awk 'BEGIN { for (i = 1000000; i > 0; i--) printf "%.3f\n", i / 1000 }' > large.txt
 printf 'comp\ncompound 999999\n' | "$PROGRAM" --catalog large.csv --peaks large.txt > out
-expect_line 'to see the other 999990\.$'
+expect_line 'to see the other 999,990\.$'
 expect_line '^\[M+H\]+ *C8H11N4O2 *195.08765 *195.08800 *+1.78  *yes$'
 expect_line '^Loaded 1,000,000 peaks '
 
