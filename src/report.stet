@@ -33,7 +33,12 @@ pub fn choices(matches: Matches) -> Text {
   }
 
   hidden = matches.total - matches.best.size
-  advice = if hidden > 0 { ", or more of the name to see the other {hidden}" } else { "" }
+  advice = if hidden > 0 {
+    ", or more of the name to see the other {hidden.with_commas()}"
+  } else {
+    ""
+  }
+
   unicode.format_table(rows, [:right]) + "Type a number to pick one{advice}.\n"
 }
 
