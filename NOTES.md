@@ -1,9 +1,6 @@
 # Notes
 
 ## Open questions about the spec
-- Should `:save` leave out the peaks under the floor? The floor's ticket has them ignored as if their
-  lines were blank, but doesn't mention `:save`, and rule 8 says that the saved file has every loaded
-  peak. So they're kept, each as an unexplained peak is. To leave them out, rule 8 has to change.
 - Should a mistyped command, such as `:laod b.txt`, stop a script's next `:save` too? Only a refused
   `:load` does, so that `:save` writes the earlier peaks, though the exit code is 1.
 
