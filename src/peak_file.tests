@@ -338,10 +338,12 @@ type OtherColumns = List<(Column, Value)> where it.size <= 3
 
 test "a table gives the m/z and intensity that are under those names, or is refused" (
   others: OtherColumns,
+  mz_place: u8,
+  intensity_place: u8,
 ) {
   var columns = others.map(((column, value)) => (Text(column.heading), Text(value.text)))
-  columns.insert(each(0..=columns.size), (each("m/z", "\"mz\""), "195.0877"))
-  columns.insert(each(0..=columns.size), ("intensity", "15000"))
+  columns.insert(Int(mz_place) % (columns.size + 1), (each("m/z", "\"mz\""), "195.0877"))
+  columns.insert(Int(intensity_place) % (columns.size + 1), ("intensity", "15000"))
   (names, cells) = (columns.map(column => column.0), columns.map(column => column.1))
   separator = each(" ", "\t", ",")
 
