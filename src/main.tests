@@ -4,23 +4,19 @@ import extra/tui
 import server/scenarios { CommandResult, HostProcess, becomes_true, run_command, start_command }
 import ./shell_model { PeakFile, Shell, Step }
 
-const small_catalog = "name,formula\nArgon,Ar\nTwin,H2\nTwin,He\nTwins,Ne\n\"Odd\u{1b}[2J\",Xe\n"
+// A file's name and its contents. One that several tests use is a constant, named after the file.
+type File = (Str, [u8])
 
-const caffeine_peaks = "217.0700 900\n195.0877 15000\n300.1234 70\n389.1650 120\n"
-
-fn with_tool(scene: fn()) {
-  scenarios.run(
-    main,
-    autostart: false,
-    files: [
-      ("small.csv", small_catalog),
-      ("run 1.txt", caffeine_peaks),
-      ("bad.txt", "100\nabc\n"),
-      ("bad.csv", "name,formula\nA,Xx\nB,C0\n"),
-    ],
-    scene,
-  )
+// Runs the scene on a machine that has just these files.
+fn with_files(files: [File], scene: fn()) {
+  scenarios.run(main, autostart: false, files: files, scene)
 }
+
+const caffeine_csv: File = ("caffeine.csv", "name,formula\nCaffeine,C8H10N4O2\n")
+const gases_csv: File = ("gases.csv", "name,formula\nDinitrogen,N2\nArgon,Ar\n")
+
+const small_csv: File =
+  ("small.csv", "name,formula\nArgon,Ar\nTwin,H2\nTwin,He\nTwins,Ne\n\"Odd\u{1b}[2J\",Xe\n")
 
 fn output(arguments: Str, input: Str) -> Text {
   finished = run_command(arguments, input: input)
@@ -35,7 +31,7 @@ fn refusal(input: Str) -> Text {
 }
 
 test "a compound's ions are listed, apart from the impossible ones" with scenarios {
-  with_tool(() => {
+  with_files([small_csv], () => {
     expect output("--catalog small.csv --charge 1", "argon\n") == """
       Argon: Ar, 39.96238 Da
       12 ions in positive mode, with charges up to 1
@@ -58,7 +54,7 @@ test "a compound's ions are listed, apart from the impossible ones" with scenari
 }
 
 test "several matches are offered, and a number picks one" with scenarios {
-  with_tool(() => {
+  with_files([], () => {
     expect output("", "caff\n") == """
       1  Caffeine      C8H10N4O2
       2  Caffeine-d9   C8HD9N4O2
@@ -74,7 +70,7 @@ test "several matches are offered, and a number picks one" with scenarios {
 }
 
 test "a whole name is picked at once, unless two compounds have it" with scenarios {
-  with_tool(() => {
+  with_files([small_csv], () => {
     expect output("", "caffeine\n").starts_with("Caffeine: ")
     expect output("--catalog small.csv", "twin\n")
       == "1  Twin  H2\n2  Twin  He\nType a number to pick one.\n"
@@ -82,7 +78,7 @@ test "a whole name is picked at once, unless two compounds have it" with scenari
 }
 
 test "a name that only has the typed letters in order is offered, and not picked" with scenarios {
-  with_tool(() => {
+  with_files([], () => {
     offer = "1  Cysteine  C3H7NO2S\nType a number to pick one.\n"
     expect output("", "cystine\n") == offer
     expect output("", "cystine\n1\n") == offer + output("", "cysteine\n")
@@ -90,7 +86,7 @@ test "a name that only has the typed letters in order is offered, and not picked
 }
 
 test "part of a name is offered, and not picked, even if it's the only match" with scenarios {
-  with_tool(() => {
+  with_files([], () => {
     expect run_command("", input: "angiotensin i\n:ions\n") == CommandResult {
       exit_code: 1,
       stdout: "1  Angiotensin II  C50H71N13O12\nType a number to pick one.\n",
@@ -100,8 +96,7 @@ test "part of a name is offered, and not picked, even if it's the only match" wi
 }
 
 test "the earlier pick stays until another is chosen" with scenarios {
-  with_tool(() => {
-    scenarios.write_file("gases.csv", "name,formula\nDinitrogen,N2\nArgon,Ar\n")
+  with_files([gases_csv], () => {
     options = "--catalog gases.csv --charge 1"
     (argon, dinitrogen) = (output(options, "argon\n"), output(options, "dinitrogen\n"))
     expect argon.starts_with("Argon: Ar, 39.96238 Da\n")
@@ -112,14 +107,14 @@ test "the earlier pick stays until another is chosen" with scenarios {
 }
 
 test "a name can't send escape codes to the terminal" with scenarios {
-  with_tool(() => {
+  with_files([small_csv], () => {
     shown = output("--catalog small.csv", "odd\n1\n")
     expect shown.contains(": Xe, ") and not shown.contains("\u{1b}")
   })
 }
 
 test "a refused line is reported, and the next is still read" with scenarios {
-  with_tool(() => {
+  with_files([], () => {
     expect refusal("zzz\n:ions\n:frob\n:help me\n") == """
       adducts: no compound matches "zzz"
       adducts: pick a compound first, by typing part of its name
@@ -131,7 +126,7 @@ test "a refused line is reported, and the next is still read" with scenarios {
 }
 
 test "a number only picks from the latest search" with scenarios {
-  with_tool(() => {
+  with_files([], () => {
     expect refusal("caff\n0\n") == "adducts: there's no choice 0 to pick\n"
     expect refusal("caff\n4\n") == "adducts: there's no choice 4 to pick\n"
     expect refusal("caff\nglucose\n1\n") == "adducts: there's no choice 1 to pick\n"
@@ -144,17 +139,15 @@ fn unknowns(count: Size) -> Text {
 }
 
 test "the hundredth choice can be picked" with scenarios {
-  with_tool(() => {
-    scenarios.write_file("many.csv", unknowns(100))
-    expect output("--catalog many.csv --charge 1", "unknown\n100\n").lines()[101]
+  with_files([("hundred.csv", unknowns(100))], () => {
+    expect output("--catalog hundred.csv --charge 1", "unknown\n100\n").lines()[101]
       == "Unknown: C100H4, 1204.03130 Da"
   })
 }
 
 test "a longer number that isn't on offer is part of a name" with scenarios {
-  with_tool(() => {
-    scenarios.write_file("many.csv", unknowns(10))
-    expect output("--catalog many.csv", "unknown\n{each("100", "005")}\n").lines()[11..]
+  with_files([("ten.csv", unknowns(10))], () => {
+    expect output("--catalog ten.csv", "unknown\n{each("100", "005")}\n").lines()[11..]
       == ["1  CPD-1005  H2O", "Type a number to pick one."]
   })
 }
@@ -185,16 +178,14 @@ test "each number that's offered picks the compound beside it" {
 fn fillers(count: Size) -> List<Text> { List.filled_by(count, at => "X{at + 1},CH4\n") }
 
 test "a match is offered from the end of a long catalog" with scenarios {
-  with_tool(() => {
-    scenarios.write_file("c.csv", "name,formula\n{fillers(300).join("")}Dioxygen,O2\n")
-    expect output("--catalog c.csv", "diox\n") == "1  Dioxygen  O2\nType a number to pick one.\n"
+  with_files([("long.csv", "name,formula\n{fillers(300).join("")}Dioxygen,O2\n")], () => {
+    expect output("--catalog long.csv", "diox\n") == "1  Dioxygen  O2\nType a number to pick one.\n"
   })
 }
 
 test "the count of matches that aren't offered has commas" with scenarios {
-  with_tool(() => {
-    scenarios.write_file("c.csv", "name,formula\n{fillers(1010).join("")}")
-    expect output("--catalog c.csv", "x\n")
+  with_files([("fillers.csv", "name,formula\n{fillers(1010).join("")}")], () => {
+    expect output("--catalog fillers.csv", "x\n")
       .ends_with("\nType a number to pick one, or more of the name to see the other 1,000.\n")
   })
 }
@@ -230,15 +221,13 @@ test "every match is offered, up to ten, wherever it is in the catalog" (places:
 }
 
 test "a compound that's called by a short number can be picked" with scenarios {
-  with_tool(() => {
-    scenarios.write_file("series.csv", "name,formula\n7,H2O\n17,CO2\n")
+  with_files([("series.csv", "name,formula\n7,H2O\n17,CO2\n")], () => {
     expect output("--catalog series.csv", "7\n").starts_with("7: H2O, ")
   })
 }
 
 test "a name with a line break, which Tab would enter as two commands, is refused" with scenarios {
-  with_tool(() => {
-    scenarios.write_file("wrapped.csv", "name,formula\n\"Glucose\n6-phosphate\",C6H13O9P\n")
+  with_files([("wrapped.csv", "name,formula\n\"Glucose\n6-phosphate\",C6H13O9P\n")], () => {
     expect run_command("--catalog wrapped.csv") == CommandResult {
       exit_code: 2,
       stderr: "adducts: wrapped.csv: line 2: the name has a line break\n",
@@ -281,11 +270,11 @@ test "each name that Tab offers picks or offers its compound" (names: Names) {
 }
 
 test "blank lines are skipped, and nothing is read after :quit" with scenarios {
-  with_tool(() => { expect output("", "\n  \n:quit\nzzz\n") == "" })
+  with_files([], () => { expect output("", "\n  \n:quit\nzzz\n") == "" })
 }
 
 test "a bad catalog or option stops the shell from starting" with scenarios {
-  with_tool(() => {
+  with_files([("bad.csv", "name,formula\nA,Xx\nB,C0\n")], () => {
     expect run_command("--catalog bad.csv") == CommandResult {
       exit_code: 2,
       stderr: "adducts: bad.csv: line 2: Xx isn't in the table of elements\n"
@@ -299,42 +288,36 @@ test "a bad catalog or option stops the shell from starting" with scenarios {
 }
 
 test "NaN in place of a formula stops the shell from starting" with scenarios {
-  with_tool(() => {
-    scenarios.write_file("c.csv", "name,formula\nGlucose,C6H12O6\nCaffeine,NaN\n")
-    expect run_command("--catalog c.csv", input: "caffeine\n") == CommandResult {
+  nan = "name,formula\nGlucose,C6H12O6\nCaffeine,NaN\n"
+  alike = "name,formula\nX1,NaN3\nX2,ND3\nX3,NO\nX4,Na\n"
+  with_files([("nan.csv", nan), ("alike.csv", alike)], () => {
+    expect run_command("--catalog nan.csv", input: "caffeine\n") == CommandResult {
       exit_code: 2,
-      stderr: "adducts: c.csv: line 3: NaN looks like a missing formula\n",
+      stderr: "adducts: nan.csv: line 3: NaN looks like a missing formula\n",
     }
 
-    scenarios.write_file("c.csv", "name,formula\nX1,NaN3\nX2,ND3\nX3,NO\nX4,Na\n")
-    expect output("--catalog c.csv", "x\n")
+    expect output("--catalog alike.csv", "x\n")
       == "1  X1  NaN3\n2  X2  ND3\n3  X3  NO\n4  X4  Na\nType a number to pick one.\n"
   })
 }
 
 test "stray quotes stop the shell from starting, and honest ones don't" with scenarios {
-  with_tool(() => {
-    scenarios.write_file(
-      "c.csv",
-      "name,source,formula\nCholine,\",C5H14NO+\nCaffeine,\",C8H10N4O2\n",
-    )
-    expect run_command("--catalog c.csv", input: "choline\n") == CommandResult {
+  ditto = "name,source,formula\nCholine,\",C5H14NO+\nCaffeine,\",C8H10N4O2\n"
+  notes = """
+    name,formula,note
+    Caffeine,C8H10N4O2,"from tea,
+    and coffee"
+    Urea,CH4N2O,"one, two, three"
+
+    """
+  with_files([("ditto.csv", ditto), ("notes.csv", notes)], () => {
+    expect run_command("--catalog ditto.csv", input: "choline\n") == CommandResult {
       exit_code: 2,
-      stderr: "adducts: c.csv: line 2: "
+      stderr: "adducts: ditto.csv: line 2: "
         + "a quote takes in the next rows: remove it, or keep the cell on one line\n",
     }
 
-    scenarios.write_file(
-      "c.csv",
-      """
-        name,formula,note
-        Caffeine,C8H10N4O2,"from tea,
-        and coffee"
-        Urea,CH4N2O,"one, two, three"
-
-        """,
-    )
-    expect output("--catalog c.csv", "caff\nure\n") == """
+    expect output("--catalog notes.csv", "caff\nure\n") == """
       1  Caffeine  C8H10N4O2
       Type a number to pick one.
       1  Urea  CH4N2O
@@ -345,7 +328,7 @@ test "stray quotes stop the shell from starting, and honest ones don't" with sce
 }
 
 test "a new setting lists the compound again, as its option would" with scenarios {
-  with_tool(() => {
+  with_files([], () => {
     expect output("", "glucose\n:charge 3\n").ends_with(output("--charge 3", "glucose\n"))
     expect output("", ":mode negative\nglucose\n")
       == "The mode is negative.\n" + output("--mode negative", "glucose\n")
@@ -354,7 +337,7 @@ test "a new setting lists the compound again, as its option would" with scenario
 }
 
 test "a bad setting is refused, and changes nothing" with scenarios {
-  with_tool(() => {
+  with_files([], () => {
     for line in [
       ":charge 0", ":charge 101", ":charge 1.5", ":charge", ":mode up", ":ppm 0", ":ppm -5",
       ":ppm nan",
@@ -365,6 +348,8 @@ test "a bad setting is refused, and changes nothing" with scenarios {
     }
   })
 }
+
+const run_1_txt: File = ("run 1.txt", "217.0700 900\n195.0877 15000\n300.1234 70\n389.1650 120\n")
 
 const caffeine_hits = """
   4 hits within 5 ppm in run 1.txt
@@ -377,7 +362,7 @@ const caffeine_hits = """
   """
 
 test "hits follow the ions, with their errors" with scenarios {
-  with_tool(() => {
+  with_files([run_1_txt], () => {
     expected = "Loaded 4 peaks from run 1.txt.\n" + output("", "caffeine\n") + "\n" + caffeine_hits
     expect output("--peaks 'run 1.txt'", "caffeine\n") == expected
     expect output("", ":load run 1.txt\ncaffeine\n") == expected
@@ -385,10 +370,9 @@ test "hits follow the ions, with their errors" with scenarios {
 }
 
 test "a hit says whether another peak is its M+1" with scenarios {
-  with_tool(() => {
-    scenarios.write_file("run.txt", "195.0877 15000\n196.0910 1300\n217.0700 900\n")
-    expect output("--peaks run.txt", "caffeine\n").ends_with("""
-      4 hits within 5 ppm in run.txt
+  with_files([("isotopes.txt", "195.0877 15000\n196.0910 1300\n217.0700 900\n")], () => {
+    expect output("--peaks isotopes.txt", "caffeine\n").ends_with("""
+      4 hits within 5 ppm in isotopes.txt
       ion         formula              m/z   observed    ppm  intensity  13C
       [M+H]+      C8H11N4O2      195.08765  195.08770  +0.25      15000  yes
       [M+Na]+     C8H10N4NaO2    217.06960  217.07000  +1.86        900  no
@@ -400,7 +384,7 @@ test "a hit says whether another peak is its M+1" with scenarios {
 }
 
 test "new peaks or a new tolerance show the hits again" with scenarios {
-  with_tool(() => {
+  with_files([run_1_txt], () => {
     expect output("", "caffeine\n:load run 1.txt\n").ends_with(caffeine_hits)
     expect output("--peaks 'run 1.txt'", "caffeine\n:ppm 7.8\n").contains("389.16500  -7.78")
     expect output("--peaks 'run 1.txt'", "caffeine\n:ppm 0.24\n")
@@ -409,7 +393,7 @@ test "new peaks or a new tolerance show the hits again" with scenarios {
 }
 
 test "a peak list that can't be read leaves the old one loaded" with scenarios {
-  with_tool(() => {
+  with_files([run_1_txt, ("bad.txt", "100\nabc\n")], () => {
     finished =
       run_command("--peaks 'run 1.txt'", input: "caffeine\n:load bad.txt\n:load none.txt\n:hits\n")
     expect finished.stderr == """
@@ -423,7 +407,7 @@ test "a peak list that can't be read leaves the old one loaded" with scenarios {
 }
 
 test "there are no hits without a peak list" with scenarios {
-  with_tool(() => {
+  with_files([run_1_txt], () => {
     expect refusal("caffeine\n:load run 1.txt\n:unload\n:hits\n")
       == "adducts: no peak list is loaded\n"
     expect refusal(":unload\n") == "adducts: no peak list is loaded\n"
@@ -431,24 +415,21 @@ test "there are no hits without a peak list" with scenarios {
 }
 
 test "a run is annotated from the whole catalog, with no pick" with scenarios {
-  with_tool(() => {
-    scenarios.write_file(
-      "run.csv",
-      """
-        # run 7
-        mz,intensity
-        217.0700,900
-        195.0877,15000
-        
-        196.0910,1300
-        412.7300,80
-        523.7746,5200
-        524.2762,2800
+  mixture = """
+    # run 7
+    mz,intensity
+    217.0700,900
+    195.0877,15000
+    
+    196.0910,1300
+    412.7300,80
+    523.7746,5200
+    524.2762,2800
 
-        """,
-    )
-    expect output("--peaks run.csv", ":annotate\n") == """
-      Loaded 6 peaks from run.csv.
+    """
+  with_files([("mixture.csv", mixture)], () => {
+    expect output("--peaks mixture.csv", ":annotate\n") == """
+      Loaded 6 peaks from mixture.csv.
       line   observed  intensity  compound        ion            formula         expected    ppm  13C
          4  195.08770      15000  Caffeine        [M+H]+         C8H11N4O2      195.08765  +0.25  yes
          4  195.08770      15000  Cortisol        [M+2Na-H2O]2+  C21H28Na2O4    195.08860  -4.62  no
@@ -459,33 +440,27 @@ test "a run is annotated from the whole catalog, with no pick" with scenarios {
          3  217.07000        900  Caffeine        [2M+2Na]2+     C16H20N8Na2O4  217.06960  +1.86  no
          8  523.77460       5200  Angiotensin II  [M+2H]2+       C50H73N13O12   523.77453  +0.13  yes
          9  524.27620       2800  Angiotensin II  [M+2H]2+       C50H73N13O12   524.27621  -0.02  M+1
-      5 of 6 peaks explained within 5 ppm in run.csv, 4 with 13C
+      5 of 6 peaks explained within 5 ppm in mixture.csv, 4 with 13C
 
       """
   })
 }
 
 test "isomers and repeated peaks each get their rows" with scenarios {
-  with_tool(() => {
-    scenarios.write_file(
-      "c.csv",
-      """
-        name,formula
-        Creatine,C4H9N3O2
-        Creatinine,C4H7N3O
-        Leucine,C6H13NO2
-        Isoleucine,C6H13NO2
-        Lactic acid,C3H6O3
-        Glucose,C6H12O6
+  isomers = """
+    name,formula
+    Creatine,C4H9N3O2
+    Creatinine,C4H7N3O
+    Leucine,C6H13NO2
+    Isoleucine,C6H13NO2
+    Lactic acid,C3H6O3
+    Glucose,C6H12O6
 
-        """,
-    )
-    scenarios.write_file(
-      "run.txt",
-      "203.0526 700\n132.1019 50\n114.0662 400\n132.1019 60\n203.5543 45\n",
-    )
-    expect output("--catalog c.csv --peaks run.txt", ":annotate\n") == """
-      Loaded 5 peaks from run.txt.
+    """
+  repeats = "203.0526 700\n132.1019 50\n114.0662 400\n132.1019 60\n203.5543 45\n"
+  with_files([("isomers.csv", isomers), ("repeats.txt", repeats)], () => {
+    expect output("--catalog isomers.csv --peaks repeats.txt", ":annotate\n") == """
+      Loaded 5 peaks from repeats.txt.
       line   observed  intensity  compound     ion         formula        expected    ppm  13C
          3  114.06620        400  Creatinine   [M+H]+      C4H8N3O       114.06619  +0.10  no
          3  114.06620        400  Creatine     [M+H-H2O]+  C4H8N3O       114.06619  +0.10  no
@@ -502,79 +477,76 @@ test "isomers and repeated peaks each get their rows" with scenarios {
          1  203.05260        700  Glucose      [M+Na]+     C6H12NaO6     203.05261  -0.04  no
          1  203.05260        700  Lactic acid  [2M+Na]+    C6H12NaO6     203.05261  -0.04  no
          5  203.55430         45  Glucose      [2M+2Na]2+  C12H24Na2O12  203.55429  +0.07  M+1
-      5 of 5 peaks explained within 5 ppm in run.txt, 2 with 13C
+      5 of 5 peaks explained within 5 ppm in repeats.txt, 2 with 13C
 
       """
   })
 }
 
 test "an annotation follows the mode and the charge, and counts an adduct's carbon" with scenarios {
-  with_tool(() => {
-    scenarios.write_file("c.csv", "name,formula\nPhosphoric acid,H3PO4\n")
-    scenarios.write_file(
-      "run.txt",
-      "96.9696\n97.9730\n142.9751\n143.979173153\n156.9908\n157.994893296\n",
-    )
-    expect output("--catalog c.csv --peaks run.txt --mode negative --charge 1", ":annotate\n")
+  acid = "name,formula\nPhosphoric acid,H3PO4\n"
+  anions = "96.9696\n97.9730\n142.9751\n143.979173153\n156.9908\n157.994893296\n"
+  with_files([("acid.csv", acid), ("anions.txt", anions)], () => {
+    expect output("--catalog acid.csv --peaks anions.txt --mode negative --charge 1", ":annotate\n")
       == """
-        Loaded 6 peaks from run.txt.
+        Loaded 6 peaks from anions.txt.
         line   observed  intensity  compound         ion          formula   expected    ppm  13C
            1   96.96960             Phosphoric acid  [M-H]-       H2O4P     96.96962  -0.20  n/a
            3  142.97510             Phosphoric acid  [M+HCOO]-    CH4O6P   142.97510  +0.01  yes
            4  143.97917             Phosphoric acid  [M+HCOO]-    CH4O6P   143.97845  +5.00  M+1
            5  156.99080             Phosphoric acid  [M+CH3COO]-  C2H6O6P  156.99075  +0.33  no
-        4 of 6 peaks explained within 5 ppm in run.txt, 2 with 13C
+        4 of 6 peaks explained within 5 ppm in anions.txt, 2 with 13C
 
         """
   })
 }
 
 test "one peak is never both an ion and its M+1" with scenarios {
-  with_tool(() => {
-    scenarios.write_file("c.csv", "name,formula\nCaffeine,C8H10N4O2\n")
-    scenarios.write_file("a.txt", "195.5890 10\n")
-    scenarios.write_file("b.txt", "195.5890 10\n195.5890 10\n")
-    scenarios.write_file("d.txt", "196.0910 1300\n")
+  files: List<File> = [
+    caffeine_csv,
+    ("once.txt", "195.5890 10\n"),
+    ("twice.txt", "195.5890 10\n195.5890 10\n"),
+    ("heavy.txt", "196.0910 1300\n"),
+  ]
+  with_files(files, () => {
     expect output(
-      "--catalog c.csv --charge 1 --ppm 3000",
-      ":load a.txt\n:annotate\n:load b.txt\n:annotate\n:load d.txt\n:annotate\n",
+      "--catalog caffeine.csv --charge 1 --ppm 3000",
+      ":load once.txt\n:annotate\n:load twice.txt\n:annotate\n:load heavy.txt\n:annotate\n",
     ) == """
-      Loaded 1 peak from a.txt.
+      Loaded 1 peak from once.txt.
       line   observed  intensity  compound  ion     formula     expected       ppm  13C
          1  195.58900         10  Caffeine  [M+H]+  C8H11N4O2  195.08765  +2569.86  no
-      1 of 1 peak explained within 3000 ppm in a.txt, 0 with 13C
-      Loaded 2 peaks from b.txt.
+      1 of 1 peak explained within 3000 ppm in once.txt, 0 with 13C
+      Loaded 2 peaks from twice.txt.
       line   observed  intensity  compound  ion     formula     expected       ppm  13C
          1  195.58900         10  Caffeine  [M+H]+  C8H11N4O2  196.09101  -2560.07  M+1
          1  195.58900         10  Caffeine  [M+H]+  C8H11N4O2  195.08765  +2569.86  yes
          2  195.58900         10  Caffeine  [M+H]+  C8H11N4O2  196.09101  -2560.07  M+1
          2  195.58900         10  Caffeine  [M+H]+  C8H11N4O2  195.08765  +2569.86  yes
-      2 of 2 peaks explained within 3000 ppm in b.txt, 2 with 13C
-      Loaded 1 peak from d.txt.
-      0 of 1 peak explained within 3000 ppm in d.txt, 0 with 13C
+      2 of 2 peaks explained within 3000 ppm in twice.txt, 2 with 13C
+      Loaded 1 peak from heavy.txt.
+      0 of 1 peak explained within 3000 ppm in heavy.txt, 0 with 13C
 
       """
   })
 }
 
 test "annotating needs a peak list, and keeps the pick and the offered list" with scenarios {
-  with_tool(() => {
-    scenarios.write_file("c.csv", "name,formula\nDinitrogen,N2\nArgon,Ar\n")
-    scenarios.write_file("run.txt", "29.0134 5\n40.9697 8\n")
-    options = "--catalog c.csv --charge 1"
-    up_to_load = output(options, "argon\nnitro\n:load run.txt\n")
+  with_files([gases_csv, ("air.txt", "29.0134 5\n40.9697 8\n")], () => {
+    options = "--catalog gases.csv --charge 1"
+    up_to_load = output(options, "argon\nnitro\n:load air.txt\n")
     expect up_to_load.ends_with("40.96970  +0.99          8  n/a\n")
     annotation = """
       line  observed  intensity  compound    ion     formula  expected    ppm  13C
          1  29.01340          5  Dinitrogen  [M+H]+  HN2      29.01342  -0.84  n/a
          2  40.96970          8  Argon       [M+H]+  ArH      40.96966  +0.99  n/a
-      2 of 2 peaks explained within 5 ppm in run.txt, 0 with 13C
+      2 of 2 peaks explained within 5 ppm in air.txt, 0 with 13C
 
       """
-    afterward = output(options, "argon\nnitro\n:load run.txt\n:hits\n1\n").trim_prefix(up_to_load)
+    afterward = output(options, "argon\nnitro\n:load air.txt\n:hits\n1\n").trim_prefix(up_to_load)
     expect run_command(
       options,
-      input: ":annotate\nargon\nnitro\n:load run.txt\n:annotate\n:hits\n1\n",
+      input: ":annotate\nargon\nnitro\n:load air.txt\n:annotate\n:hits\n1\n",
     )
       == CommandResult {
         exit_code: 1,
@@ -584,25 +556,20 @@ test "annotating needs a peak list, and keeps the pick and the offered list" wit
   })
 }
 
-fn with_run(scene: fn()) {
-  with_tool(() => {
-    scenarios.write_file("c.csv", "name,formula\n\"1,3,7-Trimethylxanthine\",C8H10N4O2\n")
-    scenarios.write_file("run.txt", "195.0877 15000\n196.0910 1300\n100.5000 80\n")
-    scene()
-  })
-}
+const xanthine_csv: File = ("xanthine.csv", "name,formula\n\"1,3,7-Trimethylxanthine\",C8H10N4O2\n")
+const xanthine_txt: File = ("xanthine.txt", "195.0877 15000\n196.0910 1300\n100.5000 80\n")
 
-const run_options = "--catalog c.csv --peaks run.txt"
-const run_loaded = "Loaded 3 peaks from run.txt.\n"
+const xanthine_options = "--catalog xanthine.csv --peaks xanthine.txt"
+const xanthine_loaded = "Loaded 3 peaks from xanthine.txt.\n"
 
 fn disk_files() -> Map<Text, List<u8>> { scenarios.main_host().edit_disk(disk => disk.files) }
 
 test "a saved file has every peak, for the settings as they are now" with scenarios {
-  with_run(() => {
-    input = ":save out.csv\n:load run.txt\n:save out.csv\n:charge 1\n:save my run.csv\n"
-    expect run_command("--catalog c.csv", input: input) == CommandResult {
+  with_files([xanthine_csv, xanthine_txt], () => {
+    input = ":save out.csv\n:load xanthine.txt\n:save out.csv\n:charge 1\n:save my run.csv\n"
+    expect run_command("--catalog xanthine.csv", input: input) == CommandResult {
       exit_code: 1,
-      stdout: run_loaded
+      stdout: xanthine_loaded
         + "Saved 4 rows to out.csv.\nThe highest charge is 1.\nSaved 3 rows to my run.csv.\n",
       stderr: "adducts: no peak list is loaded\n",
     }
@@ -622,10 +589,9 @@ test "a saved file has every peak, for the settings as they are now" with scenar
 }
 
 test "one row and no rows can be saved" with scenarios {
-  with_tool(() => {
-    (peak_text, count, rows) = each(("7", "1 row", "1,7.00000,,,,,,,\n"), ("", "0 rows", ""))
-    scenarios.write_file("run.txt", peak_text)
-    expect output("--peaks run.txt", ":save out.csv\n").ends_with("\nSaved {count} to out.csv.\n")
+  (peak_text, count, rows) = each(("7", "1 row", "1,7.00000,,,,,,,\n"), ("", "0 rows", ""))
+  with_files([("short.txt", peak_text)], () => {
+    expect output("--peaks short.txt", ":save out.csv\n").ends_with("\nSaved {count} to out.csv.\n")
     expect scenarios.read_file("out.csv")
       == "line,observed,intensity,compound,ion,formula,expected,ppm,13C\n{rows}"
   })
@@ -639,53 +605,56 @@ test "a saved name reads back whole" {
 }
 
 test "saving never changes a file that exists" with scenarios {
-  with_run(() => {
-    _ = output(run_options, ":save out.csv\n")
+  with_files([xanthine_csv, xanthine_txt], () => {
+    _ = output(xanthine_options, ":save out.csv\n")
     before = disk_files()
-    input = ":save out.csv\n:save run.txt\n:save c.csv\n:load run.txt\n:annotate\n"
-    finished = run_command(run_options, input: input)
+    input = ":save out.csv\n:save xanthine.txt\n:save xanthine.csv\n:load xanthine.txt\n:annotate\n"
+    finished = run_command(xanthine_options, input: input)
     expect finished.exit_code == 1 and disk_files() == before
     expect finished.stderr.lines().map(line => Text(line))
-      == ["out.csv", "run.txt", "c.csv"].map(name => "adducts: {name}: it already exists")
-    expect finished.stdout == run_loaded + run_loaded + """
+      == ["out.csv", "xanthine.txt", "xanthine.csv"].map(
+        name => "adducts: {name}: it already exists"
+      )
+    expect finished.stdout == xanthine_loaded + xanthine_loaded + """
       line   observed  intensity  compound                 ion        formula      expected    ppm  13C
          1  195.08770      15000  1,3,7-Trimethylxanthine  [M+H]+     C8H11N4O2   195.08765  +0.25  yes
          1  195.08770      15000  1,3,7-Trimethylxanthine  [2M+2H]2+  C16H22N8O4  195.08765  +0.25  no
          2  196.09100       1300  1,3,7-Trimethylxanthine  [M+H]+     C8H11N4O2   196.09101  -0.03  M+1
-      2 of 3 peaks explained within 5 ppm in run.txt, 2 with 13C
+      2 of 3 peaks explained within 5 ppm in xanthine.txt, 2 with 13C
 
       """
   })
 }
 
 test "a save that fails is refused, leaves no file, and the shell goes on" with scenarios {
-  with_run(() => {
+  with_files([xanthine_csv, xanthine_txt], () => {
     (name, free_bytes) = each(("out.csv", 0), ("out.csv", 100), ("none/out.csv", 1_000_000))
     scenarios.main_host().edit_disk(disk => { disk.free_bytes = free_bytes })
     before = disk_files()
-    finished = run_command(run_options, input: ":save {name}\n:unload\n")
+    finished = run_command(xanthine_options, input: ":save {name}\n:unload\n")
     expect finished.exit_code == 1 and finished.stderr.starts_with("adducts: {name}: ")
-    expect finished.stdout == run_loaded + "Unloaded run.txt.\n" and disk_files() == before
+    expect finished.stdout == xanthine_loaded + "Unloaded xanthine.txt.\n"
+      and disk_files() == before
   })
 }
 
 test "a file that exists is called so, even on a full disk" with scenarios {
-  with_run(() => {
+  with_files([xanthine_csv, xanthine_txt], () => {
     scenarios.main_host().edit_disk(disk => { disk.free_bytes = 0 })
-    expect run_command(run_options, input: ":save c.csv\n").stderr.contains("exists")
+    expect run_command(xanthine_options, input: ":save xanthine.csv\n").stderr.contains("exists")
   })
 }
 
 test "whichever step of a save fails, no partial file is left" with scenarios {
-  with_run(() => {
-    _ = output(run_options, ":save whole.csv\n")
+  with_files([xanthine_csv, xanthine_txt], () => {
+    _ = output(xanthine_options, ":save whole.csv\n")
     before = disk_files()
     var after = copy before
     after["out.csv"] = before["whole.csv"]
 
     step = each(0..8)
     scenarios.main_host().edit_disk(disk => { disk.failing_changes = [step] })
-    finished = run_command(run_options, input: ":save out.csv\n")
+    finished = run_command(xanthine_options, input: ":save out.csv\n")
 
     // The last step syncs the folder, when the whole file already has its name.
     last_step = 4
@@ -695,50 +664,45 @@ test "whichever step of a save fails, no partial file is left" with scenarios {
 }
 
 test "a kill or a power loss leaves the whole file or none" with scenarios {
-  with_run(() => scenarios.check_all_or_nothing(run_options, input: ":save out.csv\n"))
+  with_files([xanthine_csv, xanthine_txt], () => {
+    scenarios.check_all_or_nothing(xanthine_options, input: ":save out.csv\n")
+  })
 }
 
 test "of two shells that save to one name, the later is refused" with scenarios {
-  with_run(() => {
+  with_files([xanthine_csv, xanthine_txt], () => {
     scenarios.check_concurrent(
-      run_options,
-      "{run_options} --charge 1",
+      xanthine_options,
+      "{xanthine_options} --charge 1",
       first_input: ":save out.csv\n",
       second_input: ":save out.csv\n",
     )
   })
 }
 
-fn with_bad_run(scene: fn()) {
-  with_tool(() => {
-    scenarios.write_file("c.csv", "name,formula\nCaffeine,C8H10N4O2\n")
-    scenarios.write_file("a.txt", "195.0877 15000\n")
-    scenarios.write_file("b.txt", "217.0700 900\nabc 4\n")
-    scenarios.write_file("mended.txt", "217.0700 900\n300.5000 4\n")
-    scene()
-  })
-}
+const earlier_txt: File = ("earlier.txt", "195.0877 15000\n")
+const broken_txt: File = ("broken.txt", "217.0700 900\nabc 4\n")
+const mended_txt: File = ("mended.txt", "217.0700 900\n300.5000 4\n")
 
-const caffeine_options = "--catalog c.csv --charge 1"
 const save_refused = "adducts: nothing is saved, since the last :load was refused\n"
 
 test "a script doesn't save earlier peaks in place of a list that was refused" with scenarios {
-  with_bad_run(() => {
+  with_files([caffeine_csv, earlier_txt, broken_txt, mended_txt], () => {
     finished = run_command(
-      caffeine_options,
-      input: ":load a.txt\n:save a.csv\n:load b.txt\n:save b.csv\n:annotate\n:save again.csv\n"
-        + ":load mended.txt\n:save m.csv\n",
+      "--catalog caffeine.csv --charge 1",
+      input: ":load earlier.txt\n:save a.csv\n:load broken.txt\n:save b.csv\n:annotate\n"
+        + ":save again.csv\n:load mended.txt\n:save m.csv\n",
     )
     expect scenarios.read_file(each("b.csv", "again.csv")) is none
     expect finished.exit_code == 1
     expect finished.stderr
-      == "adducts: b.txt: line 2: \"abc\" isn't an m/z\n" + save_refused.repeat(2)
+      == "adducts: broken.txt: line 2: \"abc\" isn't an m/z\n" + save_refused.repeat(2)
     expect finished.stdout == """
-      Loaded 1 peak from a.txt.
+      Loaded 1 peak from earlier.txt.
       Saved 1 row to a.csv.
       line   observed  intensity  compound  ion     formula     expected    ppm  13C
          1  195.08770      15000  Caffeine  [M+H]+  C8H11N4O2  195.08765  +0.25  no
-      1 of 1 peak explained within 5 ppm in a.txt, 0 with 13C
+      1 of 1 peak explained within 5 ppm in earlier.txt, 0 with 13C
       Loaded 2 peaks from mended.txt.
       Saved 2 rows to m.csv.
 
@@ -748,84 +712,82 @@ test "a script doesn't save earlier peaks in place of a list that was refused" w
 
 test "a :load with a missing file or no name stops a save, and other refusals don't"
     with scenarios {
-  with_bad_run(() => {
+  with_files([caffeine_csv, earlier_txt, mended_txt], () => {
     finished = run_command(
-      "{caffeine_options} --peaks mended.txt",
-      input: ":ppm wide\n:save b.csv\n:load missing.txt\n:save x.csv\n:load a.txt\n:load\n"
-        + ":save y.csv\n:load a.txt\n:save again.csv\n",
+      "--catalog caffeine.csv --charge 1 --peaks mended.txt",
+      input: ":ppm wide\n:save b.csv\n:load missing.txt\n:save x.csv\n:load earlier.txt\n:load\n"
+        + ":save y.csv\n:load earlier.txt\n:save again.csv\n",
     )
     expect scenarios.read_file(each("x.csv", "y.csv")) is none
     expect finished.exit_code == 1 and finished.stderr.count(save_refused) == 2
     expect finished.stdout == """
       Loaded 2 peaks from mended.txt.
       Saved 2 rows to b.csv.
-      Loaded 1 peak from a.txt.
-      Loaded 1 peak from a.txt.
+      Loaded 1 peak from earlier.txt.
+      Loaded 1 peak from earlier.txt.
       Saved 1 row to again.csv.
 
       """
   })
 }
 
-fn with_noisy_run(scene: fn()) {
-  with_tool(() => {
-    scenarios.write_file("c.csv", "name,formula\nCaffeine,C8H10N4O2\nGlucose,C6H12O6\n")
-    scenarios.write_file(
-      "run.txt",
-      "195.0877 15000\n196.0910 1300\n217.0700 900\n300.5000 4000\n203.0526 80\n",
-    )
-    scene()
-  })
-}
+const coffee_csv: File = ("coffee.csv", "name,formula\nCaffeine,C8H10N4O2\nGlucose,C6H12O6\n")
 
-const noisy_options = "--catalog c.csv --charge 1"
+const noisy_txt: File =
+  ("noisy.txt", "195.0877 15000\n196.0910 1300\n217.0700 900\n300.5000 4000\n203.0526 80\n")
 
 test "a peak under the floor has no row, and is counted apart" with scenarios {
-  with_noisy_run(() => {
-    options = "{noisy_options} --peaks run.txt --floor 1000"
+  with_files([coffee_csv, noisy_txt], () => {
+    options = "--catalog coffee.csv --charge 1 --peaks noisy.txt --floor 1000"
     expect output(options, ":annotate\n") == """
-      Loaded 5 peaks from run.txt.
+      Loaded 5 peaks from noisy.txt.
       line   observed  intensity  compound  ion     formula     expected    ppm  13C
          1  195.08770      15000  Caffeine  [M+H]+  C8H11N4O2  195.08765  +0.25  yes
          2  196.09100       1300  Caffeine  [M+H]+  C8H11N4O2  196.09101  -0.03  M+1
-      2 of 3 peaks explained within 5 ppm in run.txt, 2 with 13C, ignoring 2 peaks under 1000
+      2 of 3 peaks explained within 5 ppm in noisy.txt, 2 with 13C, ignoring 2 peaks under 1000
 
       """
     expect output(options, "glucose\n")
-      .ends_with("\n\n0 hits within 5 ppm in run.txt, ignoring 2 peaks under 1000\n")
+      .ends_with("\n\n0 hits within 5 ppm in noisy.txt, ignoring 2 peaks under 1000\n")
   })
 }
 
 test "a peak under the floor is no evidence, and the floor outlasts a list" with scenarios {
-  with_noisy_run(() => {
-    scenarios.write_file("a.txt", "195.0877 400\n196.0910 9000\n")
-    scenarios.write_file("b.txt", "195.0877 9000\n196.0910 400\n")
-    scenarios.write_file("d.txt", "195.0877 400\n195.0878 9000\n196.0910 700\n")
+  files: List<File> = [
+    coffee_csv,
+    ("weak_ion.txt", "195.0877 400\n196.0910 9000\n"),
+    ("weak_13c.txt", "195.0877 9000\n196.0910 400\n"),
+    ("two_ions.txt", "195.0877 400\n195.0878 9000\n196.0910 700\n"),
+  ]
+  with_files(files, () => {
     expect output(
-      "{noisy_options} --floor 500",
-      ":load a.txt\n:annotate\n:load b.txt\n:annotate\n:unload\n:load d.txt\n:annotate\n",
+      "--catalog coffee.csv --charge 1 --floor 500",
+      ":load weak_ion.txt\n:annotate\n:load weak_13c.txt\n:annotate\n:unload\n"
+        + ":load two_ions.txt\n:annotate\n",
     ) == """
-      Loaded 2 peaks from a.txt.
-      0 of 1 peak explained within 5 ppm in a.txt, 0 with 13C, ignoring 1 peak under 500
-      Loaded 2 peaks from b.txt.
+      Loaded 2 peaks from weak_ion.txt.
+      0 of 1 peak explained within 5 ppm in weak_ion.txt, 0 with 13C, ignoring 1 peak under 500
+      Loaded 2 peaks from weak_13c.txt.
       line   observed  intensity  compound  ion     formula     expected    ppm  13C
          1  195.08770       9000  Caffeine  [M+H]+  C8H11N4O2  195.08765  +0.25  no
-      1 of 1 peak explained within 5 ppm in b.txt, 0 with 13C, ignoring 1 peak under 500
-      Unloaded b.txt.
-      Loaded 3 peaks from d.txt.
+      1 of 1 peak explained within 5 ppm in weak_13c.txt, 0 with 13C, ignoring 1 peak under 500
+      Unloaded weak_13c.txt.
+      Loaded 3 peaks from two_ions.txt.
       line   observed  intensity  compound  ion     formula     expected    ppm  13C
          2  195.08780       9000  Caffeine  [M+H]+  C8H11N4O2  195.08765  +0.76  yes
          3  196.09100        700  Caffeine  [M+H]+  C8H11N4O2  196.09101  -0.03  M+1
-      2 of 2 peaks explained within 5 ppm in d.txt, 2 with 13C, ignoring 1 peak under 500
+      2 of 2 peaks explained within 5 ppm in two_ions.txt, 2 with 13C, ignoring 1 peak under 500
 
       """
   })
 }
 
 test "a saved file keeps the peaks under the floor, unexplained" with scenarios {
-  with_noisy_run(() => {
-    expect output("{noisy_options} --peaks run.txt --floor 2000", ":save out.csv\n")
-      == "Loaded 5 peaks from run.txt.\nSaved 5 rows to out.csv.\n"
+  with_files([coffee_csv, noisy_txt], () => {
+    expect output(
+      "--catalog coffee.csv --charge 1 --peaks noisy.txt --floor 2000",
+      ":save out.csv\n",
+    ) == "Loaded 5 peaks from noisy.txt.\nSaved 5 rows to out.csv.\n"
     expect scenarios.read_file("out.csv") == """
       line,observed,intensity,compound,ion,formula,expected,ppm,13C
       1,195.08770,15000,Caffeine,[M+H]+,C8H11N4O2,195.08765,+0.25,no
@@ -839,30 +801,30 @@ test "a saved file keeps the peaks under the floor, unexplained" with scenarios 
 }
 
 test "a new floor shows the hits again, and a lower one brings peaks back" with scenarios {
-  with_noisy_run(() => {
-    options = "{noisy_options} --peaks run.txt"
+  with_files([coffee_csv, noisy_txt], () => {
+    options = "--catalog coffee.csv --charge 1 --peaks noisy.txt"
     heading = "Caffeine: C8H10N4O2, 194.08038 Da\n45 ions in positive mode, with charges up to 1"
     expect output(options, "caffeine\n:floor 1000\n:floor 2E+03\n:floor 900\n:floor off\n")
       == output(options, "caffeine\n") + """
         The floor is 1000.
         {heading}
-        1 hit within 5 ppm in run.txt, ignoring 2 peaks under 1000
+        1 hit within 5 ppm in noisy.txt, ignoring 2 peaks under 1000
         ion     formula          m/z   observed    ppm  intensity  13C
         [M+H]+  C8H11N4O2  195.08765  195.08770  +0.25      15000  yes
         The floor is 2E+03.
         {heading}
-        1 hit within 5 ppm in run.txt, ignoring 3 peaks under 2E+03
+        1 hit within 5 ppm in noisy.txt, ignoring 3 peaks under 2E+03
         ion     formula          m/z   observed    ppm  intensity  13C
         [M+H]+  C8H11N4O2  195.08765  195.08770  +0.25      15000  no
         The floor is 900.
         {heading}
-        2 hits within 5 ppm in run.txt, ignoring 1 peak under 900
+        2 hits within 5 ppm in noisy.txt, ignoring 1 peak under 900
         ion      formula            m/z   observed    ppm  intensity  13C
         [M+H]+   C8H11N4O2    195.08765  195.08770  +0.25      15000  yes
         [M+Na]+  C8H10N4NaO2  217.06960  217.07000  +1.86        900  no
         The floor is off.
         {heading}
-        2 hits within 5 ppm in run.txt
+        2 hits within 5 ppm in noisy.txt
         ion      formula            m/z   observed    ppm  intensity  13C
         [M+H]+   C8H11N4O2    195.08765  195.08770  +0.25      15000  yes
         [M+Na]+  C8H10N4NaO2  217.06960  217.07000  +1.86        900  no
@@ -872,23 +834,20 @@ test "a new floor shows the hits again, and a lower one brings peaks back" with 
 }
 
 test "a peak at the floor is kept, and so is one with no intensity" with scenarios {
-  with_noisy_run(() => {
-    scenarios.write_file(
-      "run.csv",
-      "mz,intensity\n# QC 1\n195.0877,1e3\n196.0910,\n217.0700,999.9\n203.0526,1000.0\n"
-        + "181.0707,-4\n219.0265,0\n",
-    )
+  edges = "mz,intensity\n# QC 1\n195.0877,1e3\n196.0910,\n217.0700,999.9\n203.0526,1000.0\n"
+    + "181.0707,-4\n219.0265,0\n"
+  with_files([coffee_csv, ("edges.csv", edges)], () => {
     expect output(
-      "{noisy_options} --peaks run.csv",
+      "--catalog coffee.csv --charge 1 --peaks edges.csv",
       ":floor 1000\n:annotate\n:floor 0\n:annotate\n",
     ) == """
-      Loaded 6 peaks from run.csv.
+      Loaded 6 peaks from edges.csv.
       The floor is 1000.
       line   observed  intensity  compound  ion      formula     expected    ppm  13C
          3  195.08770        1e3  Caffeine  [M+H]+   C8H11N4O2  195.08765  +0.25  yes
          4  196.09100             Caffeine  [M+H]+   C8H11N4O2  196.09101  -0.03  M+1
          6  203.05260     1000.0  Glucose   [M+Na]+  C6H12NaO6  203.05261  -0.04  no
-      3 of 3 peaks explained within 5 ppm in run.csv, 2 with 13C, ignoring 3 peaks under 1000
+      3 of 3 peaks explained within 5 ppm in edges.csv, 2 with 13C, ignoring 3 peaks under 1000
       The floor is 0.
       line   observed  intensity  compound  ion      formula       expected    ppm  13C
          3  195.08770        1e3  Caffeine  [M+H]+   C8H11N4O2    195.08765  +0.25  yes
@@ -896,20 +855,19 @@ test "a peak at the floor is kept, and so is one with no intensity" with scenari
          6  203.05260     1000.0  Glucose   [M+Na]+  C6H12NaO6    203.05261  -0.04  no
          5  217.07000      999.9  Caffeine  [M+Na]+  C8H10N4NaO2  217.06960  +1.86  no
          8  219.02650          0  Glucose   [M+K]+   C6H12KO6     219.02655  -0.21  no
-      5 of 5 peaks explained within 5 ppm in run.csv, 2 with 13C, ignoring 1 peak under 0
+      5 of 5 peaks explained within 5 ppm in edges.csv, 2 with 13C, ignoring 1 peak under 0
 
       """
   })
 }
 
 test "a floor may ignore every peak, or none" with scenarios {
-  with_noisy_run(() => {
-    scenarios.write_file("bare.txt", "195.0877\n196.0910\n")
-    input = ":floor 1e6\n:load run.txt\n:annotate\n:load bare.txt\n:annotate\n"
-    expect output(noisy_options, input) == """
+  with_files([coffee_csv, noisy_txt, ("bare.txt", "195.0877\n196.0910\n")], () => {
+    input = ":floor 1e6\n:load noisy.txt\n:annotate\n:load bare.txt\n:annotate\n"
+    expect output("--catalog coffee.csv --charge 1", input) == """
       The floor is 1e6.
-      Loaded 5 peaks from run.txt.
-      0 of 0 peaks explained within 5 ppm in run.txt, 0 with 13C, ignoring 5 peaks under 1e6
+      Loaded 5 peaks from noisy.txt.
+      0 of 0 peaks explained within 5 ppm in noisy.txt, 0 with 13C, ignoring 5 peaks under 1e6
       Loaded 2 peaks from bare.txt.
       line   observed  intensity  compound  ion     formula     expected    ppm  13C
          1  195.08770             Caffeine  [M+H]+  C8H11N4O2  195.08765  +0.25  yes
@@ -921,34 +879,35 @@ test "a floor may ignore every peak, or none" with scenarios {
 }
 
 test "a bad floor is refused, and the earlier one stays" with scenarios {
-  with_noisy_run(() => {
-    scenarios.write_file("run.txt", "195.0877 100\n217.0700 0.25\n")
+  with_files([coffee_csv, ("faint.txt", "195.0877 100\n217.0700 0.25\n")], () => {
     finished = run_command(
-      "{noisy_options} --peaks run.txt --floor off",
+      "--catalog coffee.csv --charge 1 --peaks faint.txt --floor off",
       input: ":annotate\n:floor 0.50\n:floor -1\n:floor\n:floor high\n:floor nan\n:floor 1,000\n"
         + ":annotate\n",
     )
     usage = "adducts: usage: :floor X|off, to ignore peaks under an intensity of 0 or more\n"
     expect finished.exit_code == 1 and finished.stderr == usage.repeat(5)
     expect finished.stdout == """
-      Loaded 2 peaks from run.txt.
+      Loaded 2 peaks from faint.txt.
       line   observed  intensity  compound  ion      formula       expected    ppm  13C
          1  195.08770        100  Caffeine  [M+H]+   C8H11N4O2    195.08765  +0.25  no
          2  217.07000       0.25  Caffeine  [M+Na]+  C8H10N4NaO2  217.06960  +1.86  no
-      2 of 2 peaks explained within 5 ppm in run.txt, 0 with 13C
+      2 of 2 peaks explained within 5 ppm in faint.txt, 0 with 13C
       The floor is 0.50.
       line   observed  intensity  compound  ion     formula     expected    ppm  13C
          1  195.08770        100  Caffeine  [M+H]+  C8H11N4O2  195.08765  +0.25  no
-      1 of 1 peak explained within 5 ppm in run.txt, 0 with 13C, ignoring 1 peak under 0.50
+      1 of 1 peak explained within 5 ppm in faint.txt, 0 with 13C, ignoring 1 peak under 0.50
 
       """
   })
 }
 
 test "a bad floor stops the shell from starting" with scenarios {
-  with_noisy_run(() => {
-    finished =
-      run_command("{noisy_options} --floor {each("lots", "-1", "''")}", input: ":floor 5\n")
+  with_files([coffee_csv], () => {
+    finished = run_command(
+      "--catalog coffee.csv --charge 1 --floor {each("lots", "-1", "''")}",
+      input: ":floor 5\n",
+    )
     expect finished.exit_code == 2 and finished.stdout == ""
     expect finished.stderr.contains("--floor must be off, or a number that isn't negative")
   })
@@ -1040,7 +999,7 @@ test "any floor gives the model's answers, even after a higher one" with scenari
 }
 
 test "--help lists the options" with scenarios {
-  with_tool(() => {
+  with_files([], () => {
     expect output(each("--help", "-h", "--ppm 3 --help"), "caffeine\n") == """
       usage: adducts [options]
       Lists the m/z values that a compound could explain. Type :help at the prompt for the commands.
@@ -1057,7 +1016,7 @@ test "--help lists the options" with scenarios {
 }
 
 test ":help lists every command" with scenarios {
-  with_tool(() => {
+  with_files([], () => {
     expect output("", ":help\n").lines().map(line => line.cut(' ').0) == [
       "NAME", "NUMBER", ":load", ":unload", ":ppm", ":floor", ":charge", ":mode", ":ions", ":hits",
       ":annotate", ":save", ":help", ":quit",
@@ -1066,8 +1025,7 @@ test ":help lists every command" with scenarios {
 }
 
 test "a peak list with bare CRs and no intensities gives all of its hits" with scenarios {
-  with_tool(() => {
-    scenarios.write_file("mac.txt", "# c\r195.0877\r217.0696\r")
+  with_files([("mac.txt", "# c\r195.0877\r217.0696\r")], () => {
     expect output("--peaks mac.txt --charge 1", "caffeine\n").ends_with("""
       2 hits within 5 ppm in mac.txt
       ion      formula            m/z   observed    ppm  intensity  13C
@@ -1079,42 +1037,46 @@ test "a peak list with bare CRs and no intensities gives all of its hits" with s
 }
 
 test "a column with decimal commas isn't loaded as whole numbers" with scenarios {
-  with_tool(() => {
-    scenarios.write_file("run.txt", "195,0877\n217,0700\n")
-    expect run_command("--peaks run.txt", input: "caffeine\n") == CommandResult {
+  with_files([("commas.txt", "195,0877\n217,0700\n")], () => {
+    expect run_command("--peaks commas.txt", input: "caffeine\n") == CommandResult {
       exit_code: 2,
-      stderr: "adducts: run.txt: line 1: the comma may be a decimal comma: "
+      stderr: "adducts: commas.txt: line 1: the comma may be a decimal comma: "
         + "use a decimal point, or add the header mz,intensity\n",
     }
   })
 }
 
 test "whole numbers load if a comma can't be a decimal comma" with scenarios {
-  with_tool(() => {
-    scenarios.write_file("a.csv", "mz,intensity\n195,877\n")
-    scenarios.write_file("b.txt", "195 877\n")
-    scenarios.write_file("c.csv", "200,50\n195.0877,900\n")
-    scenarios.write_file("d.csv", "# pasted\n1,950877E+02\n")
-    finished =
-      run_command("", input: ":load a.csv\n:load b.txt\n:load c.csv\n:load d.csv\n:unload\n")
+  files: List<File> = [
+    ("header.csv", "mz,intensity\n195,877\n"),
+    ("spaces.txt", "195 877\n"),
+    ("point.csv", "200,50\n195.0877,900\n"),
+    ("pasted.csv", "# pasted\n1,950877E+02\n"),
+  ]
+  with_files(files, () => {
+    finished = run_command(
+      "",
+      input: ":load header.csv\n:load spaces.txt\n:load point.csv\n:load pasted.csv\n:unload\n",
+    )
     expect finished.stdout == """
-      Loaded 1 peak from a.csv.
-      Loaded 1 peak from b.txt.
-      Loaded 2 peaks from c.csv.
-      Unloaded c.csv.
+      Loaded 1 peak from header.csv.
+      Loaded 1 peak from spaces.txt.
+      Loaded 2 peaks from point.csv.
+      Unloaded point.csv.
 
       """
     expect finished.exit_code == 1
-    expect finished.stderr.starts_with("adducts: d.csv: line 2: the comma may be a decimal comma")
+    expect finished.stderr.starts_with(
+      "adducts: pasted.csv: line 2: the comma may be a decimal comma"
+    )
   })
 }
 
 test "a peak that starts with # isn't dropped for a later # and a space" with scenarios {
-  with_tool(() => {
-    scenarios.write_file("run.csv", "id,mz,note\n1,217.0700,\n#2,195.0877,see # 1\n")
-    expect run_command("--peaks run.csv") == CommandResult {
+  with_files([("labels.csv", "id,mz,note\n1,217.0700,\n#2,195.0877,see # 1\n")], () => {
+    expect run_command("--peaks labels.csv") == CommandResult {
       exit_code: 2,
-      stderr: "adducts: run.csv: line 3: "
+      stderr: "adducts: labels.csv: line 3: "
         + "this may be a peak or a comment: remove the #, or put a space after it\n",
     }
   })
@@ -1124,25 +1086,21 @@ const use_tabs_or_commas =
   "a column's name seems to have a space in it: use tabs or commas between the cells\n"
 
 test "a quoted name with a space doesn't let another column load as the m/z" with scenarios {
-  with_tool(() => {
-    scenarios.write_file(
-      "run.txt",
-      "\"RT min\" \"mz\" \"area\" \"sample\"\n3.2 195.0877 15000 \"QC 1\"\n",
-    )
-    expect run_command("--peaks run.txt", input: "caffeine\n")
-      == CommandResult { exit_code: 2, stderr: "adducts: run.txt: line 1: {use_tabs_or_commas}" }
+  quoted = "\"RT min\" \"mz\" \"area\" \"sample\"\n3.2 195.0877 15000 \"QC 1\"\n"
+  with_files([("quoted.txt", quoted)], () => {
+    expect run_command("--peaks quoted.txt", input: "caffeine\n")
+      == CommandResult { exit_code: 2, stderr: "adducts: quoted.txt: line 1: {use_tabs_or_commas}" }
   })
 }
 
 test "a name that spaces would split is refused at the header's line" with scenarios {
-  with_tool(() => {
-    (line, text) = each(
-      (1, "RT (min)  m/z       Area   Acquired\n3.2       195.0877  15000  2027-01-07 14:30\n"),
-      (2, "# QC\n        mz intensity RT [min]\n1 195.0877     15000      3.2\n"),
-      (1, "\"mz\" \"RT min\" \"intensity\" \"SN\" \"sample\"\n195.0877 3.2 15000 48 \"QC 1\"\n"),
-    )
-    scenarios.write_file("run.txt", text)
-    expect refusal(":load run.txt\n") == "adducts: run.txt: line {line}: {use_tabs_or_commas}"
+  (line, text) = each(
+    (1, "RT (min)  m/z       Area   Acquired\n3.2       195.0877  15000  2027-01-07 14:30\n"),
+    (2, "# QC\n        mz intensity RT [min]\n1 195.0877     15000      3.2\n"),
+    (1, "\"mz\" \"RT min\" \"intensity\" \"SN\" \"sample\"\n195.0877 3.2 15000 48 \"QC 1\"\n"),
+  )
+  with_files([("split.txt", text)], () => {
+    expect refusal(":load split.txt\n") == "adducts: split.txt: line {line}: {use_tabs_or_commas}"
   })
 }
 
@@ -1159,7 +1117,7 @@ fn press(shell: HostProcess, keys: Str, expected: Str) {
 }
 
 fn with_editor(scene: fn(HostProcess)) {
-  with_tool(() => {
+  with_files([], () => {
     shell = start_command("", has_terminal: true)
     press(shell, "", "adducts>")
     scene(shell)
@@ -1203,24 +1161,27 @@ test "each line of a paste is a command" with scenarios {
 }
 
 test "a terminal with no cursor control reads plain lines" with scenarios {
-  with_tool(() => {
+  with_files([], () => {
     shell = start_command("TERM=dumb", has_terminal: true)
     press(shell, ":ppm 3\r", "The tolerance is 3 ppm.")
   })
 }
 
 test "at any terminal, the earlier peaks can be saved after a refused :load" with scenarios {
-  with_bad_run(() => {
+  with_files([caffeine_csv, earlier_txt, broken_txt], () => {
     (setting, greeting) = each(("", "adducts>"), ("TERM=dumb", "or :help."))
-    shell = start_command("{setting} {caffeine_options} --peaks a.txt", has_terminal: true)
+    shell = start_command(
+      "{setting} --catalog caffeine.csv --charge 1 --peaks earlier.txt",
+      has_terminal: true,
+    )
     press(shell, "", greeting)
-    press(shell, ":load b.txt\r", "isn't an m/z")
+    press(shell, ":load broken.txt\r", "isn't an m/z")
     press(shell, ":save a.csv\r", "Saved 1 row to a.csv.")
   })
 }
 
 test "a reader that goes away ends the shell quietly" with scenarios {
-  with_tool(() => {
+  with_files([], () => {
     shell = start_command("")
     shell.close_output()
     shell.type_text("caffeine\n")
