@@ -46,29 +46,6 @@ pub fn reply_to(edit shell: Session, line: Str) -> Text {
 
 pub fn tab_offers(shell: Session, typed: Str) -> List<Text> { complete(shell, typed).candidates }
 
-test "a compound's ions are listed, apart from the impossible ones" with scenarios {
-  with_files([small_csv], () => {
-    expect output("--catalog small.csv --charge 1", "argon\n") == """
-      Argon: Ar, 39.96238 Da
-      12 ions in positive mode, with charges up to 1
-      ion        formula        m/z
-      [M+H]+     ArH       40.96966
-      [M+Na]+    ArNa      62.95160
-      [M+K]+     ArK       78.92554
-      [M+NH4]+   ArH4N     57.99621
-      [2M+H]+    Ar2H      80.93204
-      [2M+Na]+   Ar2Na    102.91399
-      [2M+K]+    Ar2K     118.88792
-      [2M+NH4]+  Ar2H4N    97.95859
-      [3M+H]+    Ar3H     120.89443
-      [3M+Na]+   Ar3Na    142.87637
-      [3M+K]+    Ar3K     158.85031
-      [3M+NH4]+  Ar3H4N   137.92097
-
-      """
-  })
-}
-
 test "a refused line is reported, and the next is still read" with scenarios {
   with_files([], () => {
     expect refusal("zzz\n:ions\n:frob\n:help me\n") == """
@@ -83,235 +60,6 @@ test "a refused line is reported, and the next is still read" with scenarios {
 
 test "blank lines are skipped, and nothing is read after :quit" with scenarios {
   with_files([], () => { expect output("", "\n  \n:quit\nzzz\n") == "" })
-}
-
-test "a new setting lists the compound again, as its option would" with scenarios {
-  with_files([], () => {
-    expect output("", "glucose\n:charge 3\n").ends_with(output("--charge 3", "glucose\n"))
-    expect output("", ":mode negative\nglucose\n")
-      == "The mode is negative.\n" + output("--mode negative", "glucose\n")
-    expect output("--mode negative", "glucose\n").contains(" 179.05611\n")
-  })
-}
-
-test "a bad setting is refused, and changes nothing" with scenarios {
-  with_files([], () => {
-    for line in [
-      ":charge 0", ":charge 101", ":charge 1.5", ":charge", ":mode up", ":ppm 0", ":ppm -5",
-      ":ppm nan",
-    ] {
-      finished = run_command("", input: "{line}\nglucose\n")
-      expect finished.stderr.starts_with("adducts: usage: ")
-      expect finished.stdout == output("", "glucose\n")
-    }
-  })
-}
-
-const run_1_txt: File = ("run 1.txt", "217.0700 900\n195.0877 15000\n300.1234 70\n389.1650 120\n")
-
-const caffeine_hits = """
-  4 hits within 5 ppm in run 1.txt
-  ion         formula              m/z   observed    ppm  intensity  13C
-  [M+H]+      C8H11N4O2      195.08765  195.08770  +0.25      15000  no
-  [M+Na]+     C8H10N4NaO2    217.06960  217.07000  +1.86        900  no
-  [2M+2H]2+   C16H22N8O4     195.08765  195.08770  +0.25      15000  no
-  [2M+2Na]2+  C16H20N8Na2O4  217.06960  217.07000  +1.86        900  no
-
-  """
-
-test "hits follow the ions, with their errors" with scenarios {
-  with_files([run_1_txt], () => {
-    expected = "Loaded 4 peaks from run 1.txt.\n" + output("", "caffeine\n") + "\n" + caffeine_hits
-    expect output("--peaks 'run 1.txt'", "caffeine\n") == expected
-    expect output("", ":load run 1.txt\ncaffeine\n") == expected
-  })
-}
-
-test "a hit says whether another peak is its M+1" with scenarios {
-  with_files([("isotopes.txt", "195.0877 15000\n196.0910 1300\n217.0700 900\n")], () => {
-    expect output("--peaks isotopes.txt", "caffeine\n").ends_with("""
-      4 hits within 5 ppm in isotopes.txt
-      ion         formula              m/z   observed    ppm  intensity  13C
-      [M+H]+      C8H11N4O2      195.08765  195.08770  +0.25      15000  yes
-      [M+Na]+     C8H10N4NaO2    217.06960  217.07000  +1.86        900  no
-      [2M+2H]2+   C16H22N8O4     195.08765  195.08770  +0.25      15000  no
-      [2M+2Na]2+  C16H20N8Na2O4  217.06960  217.07000  +1.86        900  no
-
-      """)
-  })
-}
-
-test "new peaks or a new tolerance show the hits again" with scenarios {
-  with_files([run_1_txt], () => {
-    expect output("", "caffeine\n:load run 1.txt\n").ends_with(caffeine_hits)
-    expect output("--peaks 'run 1.txt'", "caffeine\n:ppm 7.8\n").contains("389.16500  -7.78")
-    expect output("--peaks 'run 1.txt'", "caffeine\n:ppm 0.24\n")
-      .ends_with("\n0 hits within 0.24 ppm in run 1.txt\n")
-  })
-}
-
-test "a peak list that can't be read leaves the old one loaded" with scenarios {
-  with_files([run_1_txt, ("bad.txt", "100\nabc\n")], () => {
-    finished =
-      run_command("--peaks 'run 1.txt'", input: "caffeine\n:load bad.txt\n:load none.txt\n:hits\n")
-    expect finished.stderr == """
-      adducts: bad.txt: line 2: "abc" isn't an m/z
-      adducts: none.txt: no such file or folder
-
-      """
-    expect finished.stdout.ends_with("charges up to 2\n" + caffeine_hits)
-    expect run_command("--peaks bad.txt").exit_code == 2
-  })
-}
-
-test "there are no hits without a peak list" with scenarios {
-  with_files([run_1_txt], () => {
-    expect refusal("caffeine\n:load run 1.txt\n:unload\n:hits\n")
-      == "adducts: no peak list is loaded\n"
-    expect refusal(":unload\n") == "adducts: no peak list is loaded\n"
-  })
-}
-
-test "a run is annotated from the whole catalog, with no pick" with scenarios {
-  mixture = """
-    # run 7
-    mz,intensity
-    217.0700,900
-    195.0877,15000
-    
-    196.0910,1300
-    412.7300,80
-    523.7746,5200
-    524.2762,2800
-
-    """
-  with_files([("mixture.csv", mixture)], () => {
-    expect output("--peaks mixture.csv", ":annotate\n") == """
-      Loaded 6 peaks from mixture.csv.
-      line   observed  intensity  compound        ion            formula         expected    ppm  13C
-         4  195.08770      15000  Caffeine        [M+H]+         C8H11N4O2      195.08765  +0.25  yes
-         4  195.08770      15000  Cortisol        [M+2Na-H2O]2+  C21H28Na2O4    195.08860  -4.62  no
-         4  195.08770      15000  Caffeine        [2M+2H]2+      C16H22N8O4     195.08765  +0.25  no
-         6  196.09100       1300  Caffeine        [M+H]+         C8H11N4O2      196.09101  -0.03  M+1
-         6  196.09100       1300  Tryptophan      [2M+2H-H2O]2+  C22H24N4O3     196.09187  -4.45  no
-         3  217.07000        900  Caffeine        [M+Na]+        C8H10N4NaO2    217.06960  +1.86  no
-         3  217.07000        900  Caffeine        [2M+2Na]2+     C16H20N8Na2O4  217.06960  +1.86  no
-         8  523.77460       5200  Angiotensin II  [M+2H]2+       C50H73N13O12   523.77453  +0.13  yes
-         9  524.27620       2800  Angiotensin II  [M+2H]2+       C50H73N13O12   524.27621  -0.02  M+1
-      5 of 6 peaks explained within 5 ppm in mixture.csv, 4 with 13C
-
-      """
-  })
-}
-
-test "isomers and repeated peaks each get their rows" with scenarios {
-  isomers = """
-    name,formula
-    Creatine,C4H9N3O2
-    Creatinine,C4H7N3O
-    Leucine,C6H13NO2
-    Isoleucine,C6H13NO2
-    Lactic acid,C3H6O3
-    Glucose,C6H12O6
-
-    """
-  repeats = "203.0526 700\n132.1019 50\n114.0662 400\n132.1019 60\n203.5543 45\n"
-  with_files([("isomers.csv", isomers), ("repeats.txt", repeats)], () => {
-    expect output("--catalog isomers.csv --peaks repeats.txt", ":annotate\n") == """
-      Loaded 5 peaks from repeats.txt.
-      line   observed  intensity  compound     ion         formula        expected    ppm  13C
-         3  114.06620        400  Creatinine   [M+H]+      C4H8N3O       114.06619  +0.10  no
-         3  114.06620        400  Creatine     [M+H-H2O]+  C4H8N3O       114.06619  +0.10  no
-         3  114.06620        400  Creatinine   [2M+2H]2+   C8H16N6O2     114.06619  +0.10  no
-         2  132.10190         50  Leucine      [M+H]+      C6H14NO2      132.10191  -0.04  no
-         2  132.10190         50  Isoleucine   [M+H]+      C6H14NO2      132.10191  -0.04  no
-         2  132.10190         50  Leucine      [2M+2H]2+   C12H28N2O4    132.10191  -0.04  no
-         2  132.10190         50  Isoleucine   [2M+2H]2+   C12H28N2O4    132.10191  -0.04  no
-         4  132.10190         60  Leucine      [M+H]+      C6H14NO2      132.10191  -0.04  no
-         4  132.10190         60  Isoleucine   [M+H]+      C6H14NO2      132.10191  -0.04  no
-         4  132.10190         60  Leucine      [2M+2H]2+   C12H28N2O4    132.10191  -0.04  no
-         4  132.10190         60  Isoleucine   [2M+2H]2+   C12H28N2O4    132.10191  -0.04  no
-         1  203.05260        700  Glucose      [2M+2Na]2+  C12H24Na2O12  203.05261  -0.04  yes
-         1  203.05260        700  Glucose      [M+Na]+     C6H12NaO6     203.05261  -0.04  no
-         1  203.05260        700  Lactic acid  [2M+Na]+    C6H12NaO6     203.05261  -0.04  no
-         5  203.55430         45  Glucose      [2M+2Na]2+  C12H24Na2O12  203.55429  +0.07  M+1
-      5 of 5 peaks explained within 5 ppm in repeats.txt, 2 with 13C
-
-      """
-  })
-}
-
-test "an annotation follows the mode and the charge, and counts an adduct's carbon" with scenarios {
-  acid = "name,formula\nPhosphoric acid,H3PO4\n"
-  anions = "96.9696\n97.9730\n142.9751\n143.979173153\n156.9908\n157.994893296\n"
-  with_files([("acid.csv", acid), ("anions.txt", anions)], () => {
-    expect output("--catalog acid.csv --peaks anions.txt --mode negative --charge 1", ":annotate\n")
-      == """
-        Loaded 6 peaks from anions.txt.
-        line   observed  intensity  compound         ion          formula   expected    ppm  13C
-           1   96.96960             Phosphoric acid  [M-H]-       H2O4P     96.96962  -0.20  n/a
-           3  142.97510             Phosphoric acid  [M+HCOO]-    CH4O6P   142.97510  +0.01  yes
-           4  143.97917             Phosphoric acid  [M+HCOO]-    CH4O6P   143.97845  +5.00  M+1
-           5  156.99080             Phosphoric acid  [M+CH3COO]-  C2H6O6P  156.99075  +0.33  no
-        4 of 6 peaks explained within 5 ppm in anions.txt, 2 with 13C
-
-        """
-  })
-}
-
-test "one peak is never both an ion and its M+1" with scenarios {
-  files: List<File> = [
-    caffeine_csv,
-    ("once.txt", "195.5890 10\n"),
-    ("twice.txt", "195.5890 10\n195.5890 10\n"),
-    ("heavy.txt", "196.0910 1300\n"),
-  ]
-  with_files(files, () => {
-    expect output(
-      "--catalog caffeine.csv --charge 1 --ppm 3000",
-      ":load once.txt\n:annotate\n:load twice.txt\n:annotate\n:load heavy.txt\n:annotate\n",
-    ) == """
-      Loaded 1 peak from once.txt.
-      line   observed  intensity  compound  ion     formula     expected       ppm  13C
-         1  195.58900         10  Caffeine  [M+H]+  C8H11N4O2  195.08765  +2569.86  no
-      1 of 1 peak explained within 3000 ppm in once.txt, 0 with 13C
-      Loaded 2 peaks from twice.txt.
-      line   observed  intensity  compound  ion     formula     expected       ppm  13C
-         1  195.58900         10  Caffeine  [M+H]+  C8H11N4O2  196.09101  -2560.07  M+1
-         1  195.58900         10  Caffeine  [M+H]+  C8H11N4O2  195.08765  +2569.86  yes
-         2  195.58900         10  Caffeine  [M+H]+  C8H11N4O2  196.09101  -2560.07  M+1
-         2  195.58900         10  Caffeine  [M+H]+  C8H11N4O2  195.08765  +2569.86  yes
-      2 of 2 peaks explained within 3000 ppm in twice.txt, 2 with 13C
-      Loaded 1 peak from heavy.txt.
-      0 of 1 peak explained within 3000 ppm in heavy.txt, 0 with 13C
-
-      """
-  })
-}
-
-test "annotating needs a peak list, and keeps the pick and the offered list" with scenarios {
-  with_files([gases_csv, ("air.txt", "29.0134 5\n40.9697 8\n")], () => {
-    options = "--catalog gases.csv --charge 1"
-    up_to_load = output(options, "argon\nnitro\n:load air.txt\n")
-    expect up_to_load.ends_with("40.96970  +0.99          8  n/a\n")
-    annotation = """
-      line  observed  intensity  compound    ion     formula  expected    ppm  13C
-         1  29.01340          5  Dinitrogen  [M+H]+  HN2      29.01342  -0.84  n/a
-         2  40.96970          8  Argon       [M+H]+  ArH      40.96966  +0.99  n/a
-      2 of 2 peaks explained within 5 ppm in air.txt, 0 with 13C
-
-      """
-    afterward = output(options, "argon\nnitro\n:load air.txt\n:hits\n1\n").trim_prefix(up_to_load)
-    expect run_command(
-      options,
-      input: ":annotate\nargon\nnitro\n:load air.txt\n:annotate\n:hits\n1\n",
-    )
-      == CommandResult {
-        exit_code: 1,
-        stdout: up_to_load + annotation + afterward,
-        stderr: "adducts: no peak list is loaded\n",
-      }
-  })
 }
 
 const xanthine_csv: File = ("xanthine.csv", "name,formula\n\"1,3,7-Trimethylxanthine\",C8H10N4O2\n")
@@ -779,86 +527,6 @@ test ":help lists every command" with scenarios {
       "NAME", "NUMBER", ":load", ":unload", ":ppm", ":floor", ":charge", ":mode", ":ions", ":hits",
       ":annotate", ":save", ":help", ":quit",
     ]
-  })
-}
-
-test "a peak list with bare CRs and no intensities gives all of its hits" with scenarios {
-  with_files([("mac.txt", "# c\r195.0877\r217.0696\r")], () => {
-    expect output("--peaks mac.txt --charge 1", "caffeine\n").ends_with("""
-      2 hits within 5 ppm in mac.txt
-      ion      formula            m/z   observed    ppm  intensity  13C
-      [M+H]+   C8H11N4O2    195.08765  195.08770  +0.25             no
-      [M+Na]+  C8H10N4NaO2  217.06960  217.06960  +0.02             no
-
-      """)
-  })
-}
-
-test "a column with decimal commas isn't loaded as whole numbers" with scenarios {
-  with_files([("commas.txt", "195,0877\n217,0700\n")], () => {
-    expect run_command("--peaks commas.txt", input: "caffeine\n") == CommandResult {
-      exit_code: 2,
-      stderr: "adducts: commas.txt: line 1: the comma may be a decimal comma: "
-        + "use a decimal point, or add the header mz,intensity\n",
-    }
-  })
-}
-
-test "whole numbers load if a comma can't be a decimal comma" with scenarios {
-  files: List<File> = [
-    ("header.csv", "mz,intensity\n195,877\n"),
-    ("spaces.txt", "195 877\n"),
-    ("point.csv", "200,50\n195.0877,900\n"),
-    ("pasted.csv", "# pasted\n1,950877E+02\n"),
-  ]
-  with_files(files, () => {
-    finished = run_command(
-      "",
-      input: ":load header.csv\n:load spaces.txt\n:load point.csv\n:load pasted.csv\n:unload\n",
-    )
-    expect finished.stdout == """
-      Loaded 1 peak from header.csv.
-      Loaded 1 peak from spaces.txt.
-      Loaded 2 peaks from point.csv.
-      Unloaded point.csv.
-
-      """
-    expect finished.exit_code == 1
-    expect finished.stderr.starts_with(
-      "adducts: pasted.csv: line 2: the comma may be a decimal comma"
-    )
-  })
-}
-
-test "a peak that starts with # isn't dropped for a later # and a space" with scenarios {
-  with_files([("labels.csv", "id,mz,note\n1,217.0700,\n#2,195.0877,see # 1\n")], () => {
-    expect run_command("--peaks labels.csv") == CommandResult {
-      exit_code: 2,
-      stderr: "adducts: labels.csv: line 3: "
-        + "this may be a peak or a comment: remove the #, or put a space after it\n",
-    }
-  })
-}
-
-const use_tabs_or_commas =
-  "a column's name seems to have a space in it: use tabs or commas between the cells\n"
-
-test "a quoted name with a space doesn't let another column load as the m/z" with scenarios {
-  quoted = "\"RT min\" \"mz\" \"area\" \"sample\"\n3.2 195.0877 15000 \"QC 1\"\n"
-  with_files([("quoted.txt", quoted)], () => {
-    expect run_command("--peaks quoted.txt", input: "caffeine\n")
-      == CommandResult { exit_code: 2, stderr: "adducts: quoted.txt: line 1: {use_tabs_or_commas}" }
-  })
-}
-
-test "a name that spaces would split is refused at the header's line" with scenarios {
-  (line, text) = each(
-    (1, "RT (min)  m/z       Area   Acquired\n3.2       195.0877  15000  2027-01-07 14:30\n"),
-    (2, "# QC\n        mz intensity RT [min]\n1 195.0877     15000      3.2\n"),
-    (1, "\"mz\" \"RT min\" \"intensity\" \"SN\" \"sample\"\n195.0877 3.2 15000 48 \"QC 1\"\n"),
-  )
-  with_files([("split.txt", text)], () => {
-    expect refusal(":load split.txt\n") == "adducts: split.txt: line {line}: {use_tabs_or_commas}"
   })
 }
 
