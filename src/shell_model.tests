@@ -1,4 +1,5 @@
-// A plain model of a whole session, for main.tests. It uses none of the program's code.
+// A plain model of a whole session, for shell_tests/against_model.tests. It uses none of the
+// program's code.
 import ./model { Atoms }
 
 // Glycine and its isomer differ only in name, and ethane can't lose water by itself. Water's
