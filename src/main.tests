@@ -86,10 +86,23 @@ test "--help lists the options" with scenarios {
 
 test ":help lists every command" with scenarios {
   with_files([], () => {
-    expect output("", ":help\n").lines().map(line => line.cut(' ').0) == [
-      "NAME", "NUMBER", ":load", ":unload", ":ppm", ":floor", ":charge", ":mode", ":ions", ":hits",
-      ":annotate", ":save", ":help", ":quit",
-    ]
+    expect output("", each(":help\n", "\n  \n:help\n:quit\nzzz\n")) == """
+      NAME                     pick a compound by part of its name
+      NUMBER                   pick from the last list of matches
+      :load FILE               load a peak list, in place of any other
+      :unload                  forget the peak list
+      :ppm X                   set the tolerance, from 0.01 to 1000000
+      :floor X|off             ignore peaks under an intensity of 0 or more
+      :charge N                set the highest charge, from 1 to 100
+      :mode positive|negative  set the polarity
+      :ions                    list the compound's expected ions
+      :hits                    list the peaks that match those ions
+      :annotate                match the peaks against the whole catalog
+      :save FILE               write the annotation to a new CSV file
+      :help                    show this help
+      :quit                    leave, as Ctrl-D does
+
+      """
   })
 }
 

@@ -16,6 +16,22 @@ test "a bad catalog or option stops the shell from starting" with scenarios {
   })
 }
 
+test "each bad row of a catalog has its own message" with scenarios {
+  faults = "name,formula\nA,C2Xx\nWater,H2O\n ,H2O\nB,C02\nC,C5000000H5000001\n"
+  with_files([("faults.csv", faults)], () => {
+    expect run_command("--catalog faults.csv", input: "water\n") == CommandResult {
+      exit_code: 2,
+      stderr: """
+        adducts: faults.csv: line 2: Xx isn't in the table of elements
+        adducts: faults.csv: line 4: the name is blank
+        adducts: faults.csv: line 5: 02 isn't a valid count
+        adducts: faults.csv: line 6: the formula has more than 10,000,000 atoms
+
+        """,
+    }
+  })
+}
+
 test "a name with a line break, which Tab would enter as two commands, is refused" with scenarios {
   with_files([("wrapped.csv", "name,formula\n\"Glucose\n6-phosphate\",C6H13O9P\n")], () => {
     expect run_command("--catalog wrapped.csv") == CommandResult {
@@ -62,5 +78,15 @@ test "stray quotes stop the shell from starting, and honest ones don't" with sce
       Type a number to pick one.
 
       """
+  })
+}
+
+test "a header that takes in every row stops the shell from starting" with scenarios {
+  with_files([("joined.csv", "\nname,formula,\"note\nWater,H2O,wet\nArgon\",Ar,dry\n")], () => {
+    expect run_command("--catalog joined.csv", input: ":help\n") == CommandResult {
+      exit_code: 2,
+      stderr: "adducts: joined.csv: line 2: "
+        + "a quote takes in the next rows: remove it, or keep the cell on one line\n",
+    }
   })
 }

@@ -34,6 +34,55 @@ test "a new setting lists the compound again, as its option would" with scenario
   })
 }
 
+test "each setting shows again just the tables that it changes" with scenarios {
+  files: List<File> = [
+    ("argon.csv", "name,formula\nArgon,Ar\n"),
+    ("argon.txt", "40.9697 80\n74.9322 30\n20.9885 7\n"),
+  ]
+  with_files(files, () => {
+    finished = run_command(
+      "--catalog argon.csv --charge 1 --peaks argon.txt",
+      input: "argon\n:mode negative\n:ppm 7.5\n:mode positive\n:charge 2\n:unload\n:ppm 3\n:hits\n",
+    )
+    expect finished.exit_code == 1 and finished.stderr == "adducts: no peak list is loaded\n"
+
+    ions = output("--catalog argon.csv --charge 1", "argon\n")
+    anions = output("--catalog argon.csv --charge 1 --mode negative", "argon\n")
+    more_ions = output("--catalog argon.csv --charge 2", "argon\n")
+    expect finished.stdout == """
+      Loaded 3 peaks from argon.txt.
+      {ions}
+      1 hit within 5 ppm in argon.txt
+      ion     formula       m/z  observed    ppm  intensity  13C
+      [M+H]+  ArH      40.96966  40.96970  +0.99         80  n/a
+      The mode is negative.
+      {anions}
+      0 hits within 5 ppm in argon.txt
+      The tolerance is 7.5 ppm.
+      Argon: Ar, 39.96238 Da
+      18 ions in negative mode, with charges up to 1
+      1 hit within 7.5 ppm in argon.txt
+      ion      formula       m/z  observed    ppm  intensity  13C
+      [M+Cl]-  ArCl     74.93178  74.93220  +5.55         30  n/a
+      The mode is positive.
+      {ions}
+      1 hit within 7.5 ppm in argon.txt
+      ion     formula       m/z  observed    ppm  intensity  13C
+      [M+H]+  ArH      40.96966  40.96970  +0.99         80  n/a
+      The highest charge is 2.
+      {more_ions}
+      3 hits within 7.5 ppm in argon.txt
+      ion        formula       m/z  observed    ppm  intensity  13C
+      [M+H]+     ArH      40.96966  40.96970  +0.99         80  n/a
+      [M+2H]2+   ArH2     20.98847  20.98850  +1.52          7  n/a
+      [2M+2H]2+  Ar2H2    40.96966  40.96970  +0.99         80  n/a
+      Unloaded argon.txt.
+      The tolerance is 3 ppm.
+
+      """
+  })
+}
+
 test "a bad setting is refused, and changes nothing" with scenarios {
   with_files([], () => {
     for line in [

@@ -1,6 +1,6 @@
 // Loading peak lists that could be misread. src/peak_file.tests tries many more, without the shell.
 import server/scenarios { CommandResult, run_command }
-import ../main { File, output, refusal, with_files }
+import ../main { File, caffeine_csv, output, refusal, with_files }
 
 test "a peak list with bare CRs and no intensities gives all of its hits" with scenarios {
   with_files([("mac.txt", "# c\r195.0877\r217.0696\r")], () => {
@@ -11,6 +11,34 @@ test "a peak list with bare CRs and no intensities gives all of its hits" with s
       [M+Na]+  C8H10N4NaO2  217.06960  217.06960  +0.02             no
 
       """)
+  })
+}
+
+test "lines are numbered as an editor shows them, with any mix of endings" with scenarios {
+  files: List<File> = [
+    caffeine_csv,
+    (
+      "mixed.txt",
+      "\u{feff}# QC 1\r\n\r\n217.0700 900\r195.0877 15000\r\r\n# 300.5 4\n196.0910 1300",
+    ),
+    ("mixed_bad.txt", "100\r101\r\n102\n\rabc\n"),
+  ]
+  with_files(files, () => {
+    finished = run_command(
+      "--catalog caffeine.csv --charge 1",
+      input: ":load mixed.txt\n:load mixed_bad.txt\n:annotate\n",
+    )
+    expect finished.exit_code == 1
+    expect finished.stderr == "adducts: mixed_bad.txt: line 5: \"abc\" isn't an m/z\n"
+    expect finished.stdout == """
+      Loaded 3 peaks from mixed.txt.
+      line   observed  intensity  compound  ion      formula       expected    ppm  13C
+         4  195.08770      15000  Caffeine  [M+H]+   C8H11N4O2    195.08765  +0.25  yes
+         7  196.09100       1300  Caffeine  [M+H]+   C8H11N4O2    196.09101  -0.03  M+1
+         3  217.07000        900  Caffeine  [M+Na]+  C8H10N4NaO2  217.06960  +1.86  no
+      3 of 3 peaks explained within 5 ppm in mixed.txt, 2 with 13C
+
+      """
   })
 }
 

@@ -73,6 +73,27 @@ test "a number only picks from the latest search" with scenarios {
   })
 }
 
+// Returns the reply without the tables of ions.
+fn without_ions(reply: Str) -> List<Str> {
+  reply.lines().filter(line => not line.starts_with("[") and not line.contains("ion"))
+}
+
+test "rows that share a name, apart from case, can each be picked in turn" with scenarios {
+  carriers =
+    "\u{feff}id\tFormula\tName\r\n1\tHe\tCarrier\r\n2\tNe\tCarrier gas\r\n" + "3\tD2\tcarrier\r\n"
+  with_files([("carriers.tsv", carriers)], () => {
+    finished = run_command("--catalog carriers.tsv --charge 1", input: "CARRIER\n2\n1\n3\n")
+    expect finished.exit_code == 1 and finished.stderr == "adducts: there's no choice 3 to pick\n"
+    expect without_ions(finished.stdout) == [
+      "1  Carrier  He",
+      "2  carrier  D2",
+      "Type a number to pick one.",
+      "carrier: D2, 4.02820 Da",
+      "Carrier: He, 4.00260 Da",
+    ]
+  })
+}
+
 // Returns a catalog in which the nth compound called Unknown has n carbons.
 fn unknowns(count: Size) -> Text {
   "name,formula\nCPD-1005,H2O\n" + List.filled_by(count, at => "Unknown,C{at + 1}H4\n").join("")
@@ -104,6 +125,19 @@ test "each number that's offered picks the compound beside it" {
 test "a compound that's called by a short number can be picked" with scenarios {
   with_files([("series.csv", "name,formula\n7,H2O\n17,CO2\n")], () => {
     expect output("--catalog series.csv", "7\n").starts_with("7: H2O, ")
+  })
+}
+
+test "a number is only part of a name if it has more than two digits" with scenarios {
+  with_files([("codes.csv", "name,formula\n7,He\nCPD-4217,Ne\n")], () => {
+    finished = run_command("--catalog codes.csv --charge 1", input: "7\n42\n4217\n1\n")
+    expect finished.exit_code == 1 and finished.stderr == "adducts: there's no choice 42 to pick\n"
+    expect without_ions(finished.stdout) == [
+      "7: He, 4.00260 Da",
+      "1  CPD-4217  Ne",
+      "Type a number to pick one.",
+      "CPD-4217: Ne, 19.99244 Da",
+    ]
   })
 }
 

@@ -176,3 +176,22 @@ test "a :load with a missing file or no name stops a save, and other refusals do
       """
   })
 }
+
+test "a :load with a tab stops a save, and a mistyped one doesn't" with scenarios {
+  with_files([caffeine_csv, earlier_txt, mended_txt], () => {
+    finished = run_command(
+      "--catalog caffeine.csv --charge 1",
+      input: ":load earlier.txt\n:laod mended.txt\n:save one.csv\n:load\tmended.txt\n"
+        + ":save two.csv\n:ppm 4\n:save two.csv\n:load mended.txt\n:save two.csv\n",
+    )
+    expect finished.exit_code == 1 and finished.stderr.count(save_refused) == 2
+    expect finished.stdout == """
+      Loaded 1 peak from earlier.txt.
+      Saved 1 row to one.csv.
+      The tolerance is 4 ppm.
+      Loaded 2 peaks from mended.txt.
+      Saved 2 rows to two.csv.
+
+      """
+  })
+}

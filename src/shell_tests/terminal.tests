@@ -66,6 +66,15 @@ test "a terminal with no cursor control reads plain lines" with scenarios {
   })
 }
 
+test "a refused line shows in the exit code of a terminal with no cursor control" with scenarios {
+  with_files([], () => {
+    shell = start_command("TERM=dumb", has_terminal: true)
+    press(shell, "zzz\r", "no compound matches")
+    shell.type_text(":quit\r")
+    expect shell.wait_for_exit(1s) == 1
+  })
+}
+
 test "at any terminal, the earlier peaks can be saved after a refused :load" with scenarios {
   with_files([caffeine_csv, earlier_txt, broken_txt], () => {
     (setting, greeting) = each(("", "adducts>"), ("TERM=dumb", "or :help."))
