@@ -5,6 +5,8 @@ import ./ions { Mz }
 import ./line_breaks { may_be_several_lines }
 import ./peaks { Peak, PeakList }
 
+part peak_guesses, proofs/peak_file
+
 pub data BadLine { line: Int, problem: Problem }
 
 pub type Problem =
@@ -62,18 +64,6 @@ fn split_cells(line: Str, separator: csv.Separator?) -> List<Text> {
 
 fn is_mz_name(name: Str) -> Bool { name == "mz" or name == "m/z" }
 
-// True if one name seems to be several of the header's words, as "RT min" and RT (min) are.
-fn has_split_name(header: Str) -> Bool {
-  var is_in_quotes = false
-  for word in header.words() {
-    if word.starts_with("(") or word.starts_with("[") { return true }
-    if is_in_quotes and word.has('"') { return true }
-    if word.starts_with("\"") and word.count("\"") % 2 == 1 { is_in_quotes = true }
-  }
-
-  false
-}
-
 // Only a row that names the m/z column is a header, so a mistyped first peak isn't skipped as one.
 fn Layout.of(first_row: Str) -> Layout {
   claim if succeeds and result.has_header {
@@ -120,85 +110,14 @@ fn Layout.read_peak(self, row: Str, line: Int) -> Peak {
   Peak { line, mz, intensity }
 }
 
-// With no header, 195,0877 may be an m/z and an intensity, or just an m/z. A point in any m/z of
-// the list settles it.
-fn Layout.may_have_decimal_comma(self, row: Str) -> Bool {
-  not @has_header and @separator == ',' and not row.cut(',').0.has('.')
-}
-
 fn is_comment(line: Str) -> Bool { line.trim_start().starts_with("#") }
-
-// Where the m/z isn't the first column, a peak's row may start with a label such as #1 or #N/A.
-// Only the m/z is looked at, since a fault in another cell doesn't make the row a comment.
-fn Layout.may_be_peak(self, comment: Str) -> Bool {
-  claim if succeeds and @hides_peak(comment) { result }
-
-  if comment.trim_start().starts_with("# ") { return false }
-  cells = split_cells(comment, @separator) catch _ {
-    split_cells(comment.replace("\"", ""), @separator)
-  }
-
-  cells.get(@mz_column) is some(cell) and parse_mz(cell) is not none
-}
-
-const between_words = ascii_set(" \t\u{c},\"#")
-
-// Over two columns, such a comment may be a header that puts the m/z second, as "# rt,mz" and
-// "#,m/z" are. Its cells aren't counted, since a name may be several words.
-fn ends_in_mz_name(comment: Str) -> Bool {
-  comment.split_in(between_words).last_where(word => not word.is_empty()) is some(last)
-    and is_mz_name(last.lower_ascii())
-}
 
 const byte_order_mark = "\u{feff}"
 
 const line_ends = ascii_set("\r\n")
 
-pub proof fn lines_end_at_cr_or_lf(byte: u8) {
-  claim line_ends.has(byte) == (byte == '\r' or byte == '\n')
-}
-
 fn is_inside_cr_lf(text: [u8], at: Int) -> Bool {
   text.get(at - 1) == '\r' and text.get(at) == '\n'
-}
-
-spec fn is_row(line: Str) -> Bool {
-  not line.is_blank() and not line.trim_start().starts_with("#")
-}
-
-spec fn Layout.reads_as(self, rows: [Str], found: [Peak]) -> Bool {
-  found.size == rows.size and every at, row in rows {
-    @read_peak(row, found[at].line) returns peak and peak == found[at]
-  }
-}
-
-// True if each row gives one of these peaks, in order, apart from a header in the first row.
-spec fn are_peaks_of(found: [Peak], rows: [Str]) -> Bool {
-  first = rows.first() else return found.size == 0
-  Layout.of(first) returns layout and layout.reads_as(rows[Int(layout.has_header)..], found)
-}
-
-// True if the line starts with a # that no space follows, and has an m/z in the m/z column.
-spec fn Layout.hides_peak(self, line: Str) -> Bool {
-  not line.is_blank()
-    and line.trim_start().starts_with("#")
-    and not line.trim_start().starts_with("# ")
-    and split_cells(line, @separator) returns cells
-    and cells.get(@mz_column) is some(cell)
-    and parse_mz(cell) is not none
-}
-
-// True if the line at `at` is such a line, by the columns of a first row that's above it.
-spec fn is_hidden_peak(lines: [Str], at: Int) -> Bool {
-  lines[..at].filter(is_row).first() is some(first)
-    and Layout.of(first) returns layout
-    and layout.hides_peak(lines[at])
-}
-
-spec fn are_by_line(found: [Peak]) -> Bool {
-  every later in 0..found.size {
-    every earlier in 0..later { found[earlier].line < found[later].line }
-  }
 }
 
 // Returns the peaks in the order that they're written.
