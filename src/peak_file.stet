@@ -112,81 +112,94 @@ fn Layout.read_peak(self, row: Str, line: Int) -> Peak {
 
 fn is_comment(line: Str) -> Bool { line.trim_start().starts_with("#") }
 
-const byte_order_mark = "\u{feff}"
+// A line that's neither blank nor a comment is a header or a peak.
+fn has_cells(line: Str) -> Bool { not line.is_blank() and not is_comment(line) }
 
-const line_ends = ascii_set("\r\n")
+// Returns none for a blank line or a comment.
+fn Layout.read_line(self, line: Str, number: Int) -> Peak? {
+  if may_be_several_lines(line) { fail Problem.unusual_line_break }
+  if has_cells(line) { return @read_peak(line, number) }
+  if is_comment(line) and @may_be_peak(line) { fail Problem.comment_or_peak }
+  none
+}
 
-fn is_inside_cr_lf(text: [u8], at: Int) -> Bool {
-  text.get(at - 1) == '\r' and text.get(at) == '\n'
+// Returns the peaks from `lines[start]` on.
+fn Layout.read_lines(self, lines: [Str], start: Size) -> List<Peak> {
+  require start <= lines.size
+
+  claim if succeeds {
+    @reads_as(lines[start..].filter(is_row), result) and are_by_line(result)
+  }
+
+  claim if succeeds {
+    every at in start..lines.size { not @hides_peak(lines[at]) }
+  }
+
+  var found = List<Peak>()
+  for at in start..lines.size {
+    invariant @reads_as(lines[start..at].filter(is_row), found)
+    invariant are_by_line(found) and every peak in found { peak.line <= at }
+    invariant every done in start..at { not @hides_peak(lines[done]) }
+
+    peak = @read_line(lines[at], at + 1) catch problem { fail BadLine { line: at + 1, problem } }
+    found.push(peak else continue)
+  }
+
+  found
+}
+
+// Returns the position of the header or the first peak, or none if there's neither.
+fn find_first_row(lines: [Str]) -> Size? {
+  claim if succeeds { result == lines.find_where(is_row) }
+
+  for at, line in lines {
+    if may_be_several_lines(line) { fail BadLine { line: at + 1, problem: :unusual_line_break } }
+    if has_cells(line) { return at }
+  }
+
+  none
 }
 
 // Returns the peaks in the order that they're written.
-fn read_peaks(body: Str) -> List<Peak> {
+fn read_peaks(lines: [Str]) -> List<Peak> {
   // No row is dropped, repeated or merged with another.
-  claim if succeeds {
-    are_peaks_of(result, body.split_in(line_ends).filter(is_row))
-  }
+  claim if succeeds { are_peaks_of(result, lines.filter(is_row)) }
 
   // No peak is skipped as a comment.
   claim if succeeds {
-    every at, _ in body.split_in(line_ends) { not is_hidden_peak(body.split_in(line_ends), at) }
+    every at, _ in lines { not is_hidden_peak(lines, at) }
   }
 
   // No two peaks have the same line.
   claim if succeeds { are_by_line(result) }
 
-  var found = List<Peak>(), layout: Layout? = none, end = -1, line_number = 0
-  var doubtful_line: Int? = none  // It's the first peak's, while any comma may be a decimal one.
-  lines = body.split_in(line_ends)
-  for at, line in lines {
-    spec rows = lines[..at].filter(is_row)
+  first = find_first_row(lines) else return []
+  proof rows_start_at(lines, first)
 
-    invariant are_peaks_of(found, rows)
-    invariant are_by_line(found) and every peak in found { peak.line <= line_number }
-    invariant every done in 0..at { not is_hidden_peak(lines, done) }
-    invariant (layout is none) == (rows.size == 0)
-    invariant if layout is some(known) { Layout.of(rows[0]) returns first and first == known }
-
-    start = end + 1
-    end = start + line.size
-
-    // A CR LF is one line ending, so what's between the two isn't a line.
-    if line.is_empty() and is_inside_cr_lf(body.bytes, start) { continue }
-    line_number += 1
-    {
-      if may_be_several_lines(line) { fail Problem.unusual_line_break }
-      if line.is_blank() { continue }
-      if is_comment(line) {
-        if layout is some(known) and known.may_be_peak(line) { fail Problem.comment_or_peak }
-      } else if layout is some(known) {
-        found.push(known.read_peak(line, line_number))
-        if not known.may_have_decimal_comma(line) { doubtful_line = none }
-      } else {
-        first = Layout.of(line)
-        if not first.has_header {
-          if first.width == 2 and lines[..at].any(above => ends_in_mz_name(above)) {
-            fail Problem.header_in_comment
-          }
-
-          found.push(first.read_peak(line, line_number))
-          if first.may_have_decimal_comma(line) { doubtful_line = line_number }
-        }
-
-        layout = first
-      }
-    } catch problem {
-      fail BadLine { line: line_number, problem }
-    }
+  line = first + 1
+  layout = Layout.of(lines[first]) catch problem { fail BadLine { line, problem } }
+  if layout.may_have_header_in(lines[..first]) {
+    fail BadLine { line, problem: :header_in_comment }
   }
 
-  if doubtful_line is some(line) { fail BadLine { line, problem: :decimal_comma } }
+  found = layout.read_lines(lines, if layout.has_header { first + 1 } else { first })
+  if layout.may_have_decimal_commas(lines) { fail BadLine { line, problem: :decimal_comma } }
   found
 }
 
+const byte_order_mark = "\u{feff}"
+const line_ends = ascii_set("\r\n")
+
 pub fn parse(text: Str) -> PeakList {
   claim if succeeds {
-    is_permutation(result.peaks, read_peaks(text.trim_prefix("\u{feff}")))
+    is_permutation(
+      result.peaks,
+      read_peaks(text.trim_prefix("\u{feff}").replace("\r\n", "\n").split_in(line_ends)),
+    )
   }
 
-  PeakList.new(read_peaks(text.trim_prefix(byte_order_mark)))
+  // A CR LF ends only one line. A file with no CR needn't be copied for that.
+  body = text.trim_prefix(byte_order_mark)
+  if not body.has('\r') { return PeakList.new(read_peaks(body.split_in(line_ends))) }
+  PeakList.new(read_peaks(body.replace("\r\n", "\n").split_in(line_ends)))
 }

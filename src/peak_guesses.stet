@@ -17,11 +17,15 @@ fn has_split_name(header: Str) -> Bool {
 // A line may end in a form feed, as a page break, and that mustn't hide its last word.
 const between_words = ascii_set(" \t\u{c},\"#")
 
-// Over two columns, such a comment may be a header that puts the m/z second, as "# rt,mz" and
-// "#,m/z" are. Its cells aren't counted, since a name may be several words.
 fn ends_in_mz_name(comment: Str) -> Bool {
   comment.split_in(between_words).last_where(word => not word.is_empty()) is some(last)
     and is_mz_name(last.lower_ascii())
+}
+
+// Over two columns, a comment may be a header that puts the m/z second, as "# rt,mz" and "#,m/z"
+// are. Its cells aren't counted, since a name may be several words.
+fn Layout.may_have_header_in(self, lines_above: [Str]) -> Bool {
+  not @has_header and @width == 2 and lines_above.any(line => ends_in_mz_name(line))
 }
 
 // Where the m/z isn't the first column, a peak's row may start with a label such as #1 or #N/A.
@@ -39,6 +43,8 @@ fn Layout.may_be_peak(self, comment: Str) -> Bool {
 
 // With no header, 195,0877 may be an m/z and an intensity, or just an m/z. A point in any m/z of
 // the list settles it.
-fn Layout.may_have_decimal_comma(self, row: Str) -> Bool {
-  not @has_header and @separator == ',' and not row.cut(',').0.has('.')
+fn Layout.may_have_decimal_commas(self, lines: [Str]) -> Bool {
+  not @has_header
+    and @separator == ','
+    and not lines.any(line => has_cells(line) and line.cut(',').0.has('.'))
 }

@@ -1,4 +1,4 @@
-// The terms that the claims of `read_peaks` use.
+// The terms and lemmas behind the claims of `read_peaks`.
 part of peak_file
 
 // No proof uses this. The claims and the code both split the text at `line_ends`, so without it
@@ -43,5 +43,15 @@ spec fn is_hidden_peak(lines: [Str], at: Int) -> Bool {
 spec fn are_by_line(found: [Peak]) -> Bool {
   every later in 0..found.size {
     every earlier in 0..later { found[earlier].line < found[later].line }
+  }
+}
+
+proof fn rows_start_at(lines: [Str], first: Int) {
+  require lines.find_where(is_row) == first
+
+  claim lines.filter(is_row) == lines[first..].filter(is_row)
+  claim lines.filter(is_row) == [lines[first]] + lines[first + 1..].filter(is_row)
+  claim every at in 0..lines.size {
+    lines[..at].filter(is_row).first() == if at > first { some(lines[first]) } else { none }
   }
 }
