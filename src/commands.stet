@@ -34,6 +34,7 @@ pub type Command =
   | save(Text)
   | help
   | quit
+  | invalid(Verb?, CommandError)  // It holds the verb that the line starts with, if any.
 
 pub type CommandError = unknown(Text) | usage(Verb)
 
@@ -54,20 +55,13 @@ pub fn parse(line: Str) -> Command {
   command = typed.strip_prefix(":") else return :select(typed)
 
   (word, rest) = command.cut(' ')
-  verb = Verb.from_name(word) else fail CommandError.unknown(word)
-  verb.with_operand((rest else "").trim()) else fail CommandError.usage(verb)
+  verb = Verb.from_name(word) else return unknown(word)
+  verb.with_operand((rest else "").trim()) else :invalid(verb, :usage(verb))
 }
 
-// True if the line is a :load, even one that `parse` refuses, such as for a tab before its file.
-pub fn is_load(line: Str) -> Bool {
-  command = parse(line) catch e {
-    return match e {
-      :unknown(word) => unicode.words(word).first() == "load"
-      :usage(verb) => verb is :load
-    }
-  }
-
-  command is :load(_)
+// Only a space ends a command's word, but a verb was still meant if it's followed by a tab.
+fn unknown(word: Str) -> Command {
+  :invalid(Verb.from_name(unicode.words(word).first() else ""), :unknown(word))
 }
 
 // Returns none if the operand doesn't suit the verb.

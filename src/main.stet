@@ -8,7 +8,7 @@ import terminal
 import extra/prompt
 import extra/term_ui
 import ./catalog { Catalog }
-import ./commands
+import ./commands { Command }
 import ./floors { Floor }
 import ./peak_file
 import ./peaks { Tolerance }
@@ -102,9 +102,9 @@ fn start(options: Options) -> (Session, Text) {
   (shell, news)
 }
 
-// Returns the text to print, or none if the line asks to quit.
-fn answer(edit shell: Session, line: Str, may_save: Bool) -> Text? {
-  match commands.parse(line) {
+// Returns the text to print, or none if the command is to quit.
+fn answer(edit shell: Session, command: Command) -> Text? {
+  match command {
     :nothing => ""
     :select(typed) => shell.select(typed)
     :load(name) => load_peaks(edit shell, typed_path(name))
@@ -116,24 +116,26 @@ fn answer(edit shell: Session, line: Str, may_save: Bool) -> Text? {
     :ions => shell.show_ions()
     :hits => shell.show_hits()
     :annotate => shell.show_annotation()
-    :save(_) if not may_save => fail mistake("nothing is saved, since the last :load was refused")
     :save(name) => save_annotation(shell, typed_path(name))
     :help => commands.help()
     :quit => none
+    :invalid(_, error) => fail mistake("{error}")
   }
 }
 
 type Outcome = answered | refused | quit
 
-fn run_line(edit shell: Session, line: Str, may_save: Bool) -> Outcome {
-  reply = answer(edit shell, line, may_save) catch e {
-    match e {
-      Mistake(found) => found.print()
-      commands.CommandError(error) => mistake("{error}").print()
-      session.Refusal(refusal) => mistake("{refusal}").print()
-    }
+fn refuse(found: Mistake) -> Outcome {
+  found.print()
+  :refused
+}
 
-    return :refused
+fn carry_out(edit shell: Session, command: Command) -> Outcome {
+  reply = answer(edit shell, command) catch e {
+    return match e {
+      Mistake(found) => refuse(found)
+      session.Refusal(refusal) => refuse(mistake("{refusal}"))
+    }
   }
 
   io.write_stdout(reply else return :quit)
@@ -143,29 +145,40 @@ fn run_line(edit shell: Session, line: Str, may_save: Bool) -> Outcome {
 // True if a list has been loaded since each :load that had a bad file, or named none.
 spec fn has_loaded_since_refusals() -> Bool {
   (after load_peaks(_, _) failed _ { load_peaks returned _ })
-    and after commands.parse(_) failed :usage(:load) { load_peaks returned _ }
+    and after commands.parse(_) returned :invalid(_, :usage(:load)) { load_peaks returned _ }
 }
 
-// Nobody may be watching a script, so a refused line shows in the exit code. A terminal with no
-// cursor control is read here too, but there a refused :load is seen, and doesn't stop a :save.
-fn run_script(edit shell: Session, is_piped: Bool) -> u8 {
+// Runs piped input. Nobody may be watching, so a refused line shows in the exit code.
+fn run_script(edit shell: Session) -> u8 {
   // A script never saves earlier peaks in place of a list that was refused.
-  claim before io.save_new(_, _, _) {
-    if is_piped { has_loaded_since_refusals() }
-  }
+  claim before io.save_new(_, _, _) { has_loaded_since_refusals() }
 
   var input = io.stdin(), exit_code: u8 = 0, may_save = true
-  while input.read_line() is some(bytes) {
-    invariant if is_piped and may_save { has_loaded_since_refusals() }
+  while input.read_line() is some(line) {
+    invariant if may_save { has_loaded_since_refusals() }
 
-    line = bytes.utf8_lossy()
-    outcome = run_line(edit shell, line, may_save)
-    if is_piped and commands.is_load(line) { may_save = outcome is :answered }
-    match outcome {
-      :answered => {}
-      :refused => exit_code = 1
-      :quit => break
+    command = commands.parse(line.utf8_lossy())
+    outcome = if command is :save(_) and not may_save {
+      refuse(mistake("nothing is saved, since the last :load was refused"))
+    } else {
+      carry_out(edit shell, command)
     }
+
+    if command is :load(_) | :invalid(some(:load), _) { may_save = outcome is :answered }
+    if outcome is :refused { exit_code = 1 }
+    if outcome is :quit { break }
+  }
+
+  exit_code
+}
+
+// Reads a terminal that has no cursor control. A refused :load is seen, so it doesn't stop a :save.
+fn run_plain_terminal(edit shell: Session) -> u8 {
+  var input = io.stdin(), exit_code: u8 = 0
+  while input.read_line() is some(line) {
+    outcome = carry_out(edit shell, commands.parse(line.utf8_lossy()))
+    if outcome is :refused { exit_code = 1 }
+    if outcome is :quit { break }
   }
 
   exit_code
@@ -191,7 +204,7 @@ fn run_editor(edit shell: Session) {
     match entered {
       // A paste may have several lines.
       :text(text) => for line in text.lines() {
-        if run_line(edit shell, line, may_save: true) is :quit { return }
+        if carry_out(edit shell, commands.parse(line)) is :quit { return }
       }
       :interrupted => {}
       :eof => return
@@ -201,14 +214,12 @@ fn run_editor(edit shell: Session) {
 
 fn run(take shell: Session, news: Str) -> u8 {
   io.write_stdout(news)
-  if not Terminal.is_terminal(:input) { return run_script(edit shell, is_piped: true) }
+  if not Terminal.is_terminal(:input) { return run_script(edit shell) }
 
   io.write_stdout(
     "{shell.catalog_size().with_noun("compound", "compounds")}. Type part of a name, or :help.\n"
   )
-  run_editor(edit shell) catch terminal.NoTerminal(_) {
-    return run_script(edit shell, is_piped: false)
-  }
+  run_editor(edit shell) catch terminal.NoTerminal(_) { return run_plain_terminal(edit shell) }
 
   0
 }

@@ -46,7 +46,7 @@ pub fn shell_with(catalog_text: Str) -> Session {
 }
 
 pub fn reply_to(edit shell: Session, line: Str) -> Text {
-  answer(edit shell, line, may_save: true) else panic("it shouldn't quit")
+  answer(edit shell, commands.parse(line)) else panic("it shouldn't quit")
 }
 
 pub fn tab_offers(shell: Session, typed: Str) -> List<Text> { complete(shell, typed).candidates }
