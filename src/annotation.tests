@@ -1,3 +1,4 @@
+import ./catalog_file
 import ./peak_file
 
 // Returns each peak's line, with the compound, the ion and the 13C of each of its explanations.
@@ -8,7 +9,7 @@ fn annotated(
   polarity: Polarity = :positive,
   tolerance: Tolerance = 5,
 ) -> List<Text> {
-  compounds = catalog.parse("name,formula\n{catalog_rows}")
+  compounds = catalog_file.parse("name,formula\n{catalog_rows}")
   sifted = SiftedPeaks(Frozen.of(peak_file.parse(peak_text)), :off)
   annotate(compounds, max_charge, polarity, sifted, tolerance).map(row => {
     explanations = row.explanations.map(explanation => {

@@ -1,15 +1,7 @@
 // The compounds that can be picked, and finding them by part of a name.
-import csv
 import unicode
 import extra/fuzzy
-import ./formula { Formula, FormulaError }
-import ./line_breaks { may_be_several_lines }
-
-// A trimer of this many atoms of the heaviest element still fits in a Mass. Titin has 540,000.
-const max_atoms = 10_000_000
-
-// These spell elements, but are far likelier to stand where a formula is missing.
-const placeholders: List<Text> = ["NaN", "ND", "UNK", "UNKNOWN"]
+import ./formula { Formula }
 
 pub data Compound { name: Text, formula: Formula }
 
@@ -17,128 +9,15 @@ pub data Compound { name: Text, formula: Formula }
 pub type Catalog { names: List<Text> = [], formulas: List<Formula> = [] }
   where names.size == formulas.size
 
-pub type Problem =
-  | bad_csv(csv.ErrorKind)
-  | unusual_line_break
-  | rows_in_quotes
-  | missing_columns
-  | blank_name
-  | line_break_in_name  // At the prompt, it would be two commands.
-  | missing_formula(Text)
-  | bad_formula(FormulaError)
-  | too_many_atoms
+pub fn Catalog.new() -> Catalog { Catalog {} }
 
-pub data BadRow { line: Int, problem: Problem }
+pub fn Catalog.add(edit self, take compound: Compound) {
+  claim @names == old @names + [old compound.name]
+    and @formulas == old @formulas + [old compound.formula]
 
-pub BadRow is Shown {
-  fn text(self) -> Text {
-    reason = match @problem {
-      :bad_csv(kind) => "{kind.message()}"
-      :unusual_line_break => "lines have to end in LF or CR LF"
-      :rows_in_quotes => "a quote takes in the next rows: remove it, or keep the cell on one line"
-      :missing_columns => "expected a header with the columns name and formula"
-      :blank_name => "the name is blank"
-      :line_break_in_name => "the name has a line break"
-      :missing_formula(placeholder) => "{placeholder} looks like a missing formula"
-      :bad_formula(error) => "{error}"
-      :too_many_atoms => "the formula has more than {max_atoms.with_commas()} atoms"
-    }
-
-    "line {@line}: {reason}"
-  }
-}
-
-// It lists every bad row, so that a large catalog can be mended in one pass. A row that isn't valid
-// CSV ends the list.
-pub data BadCatalog { rows: List<BadRow> }
-
-fn Catalog.add(edit self, name: Str, formula_text: Str) {
-  claim if succeeds {
-    @names == old @names + [Text(name)]
-      and @formulas == old @formulas + [formula.parse(formula_text)]
-  }
-
-  if name.is_empty() { fail Problem.blank_name }
-  if name.has('\n') or name.has('\r') { fail Problem.line_break_in_name }
-  if placeholders.has(formula_text) { fail Problem.missing_formula(formula_text) }
-  parsed = formula.parse(formula_text) catch e { fail Problem.bad_formula(e) }
-  if parsed.terms.sum(term => i128(term.count)) > max_atoms { fail Problem.too_many_atoms }
-
+  Compound { name, formula } = take compound
   @names.push(name)
-  @formulas.push(parsed)
-}
-
-fn spans_lines(cell: Str) -> Bool {
-  cell.has('\n') or cell.has('\r') or may_be_several_lines(cell)
-}
-
-// Two stray quotes, such as ditto marks, make one cell of all that's between them. If the joined
-// row is as wide as the others, that cell has at least a whole row's separators.
-fn has_rows_in_quotes(cells: [Text], separator: csv.Separator) -> Bool {
-  cells.any(cell => spans_lines(cell) and cell.split(separator).count() >= cells.size)
-}
-
-spec fn rows_of(text: Str) -> List<List<List<u8>>> {
-  csv.table_of(text.trim_prefix("\u{feff}").bytes, csv.guess_separator(text))
-}
-
-// Reads CSV or TSV whose header has the columns name and formula.
-pub fn parse(text: Str) -> Catalog {
-  // Each row after the header gives one compound.
-  claim if succeeds { result.size() == rows_of(text).size - 1 }
-
-  var catalog = Catalog {}, bad_rows = List<BadRow>()
-  {
-    separator = csv.guess_separator(text)
-    var reader = csv.named_reader(text, separator)
-
-    // Rows that run into the header would pass for more columns. Any others have too many cells.
-    if may_be_several_lines(reader.names.join(",")) {
-      fail BadCatalog { rows: [BadRow { line: reader.line, problem: :unusual_line_break }] }
-    }
-
-    if has_rows_in_quotes(reader.names, separator) {
-      fail BadCatalog { rows: [BadRow { line: reader.line, problem: :rows_in_quotes }] }
-    }
-
-    header_line = reader.line
-    is_header_wrapped = reader.names.any(name => spans_lines(name))
-    reader.rename_columns(name => name.trim().lower_ascii())
-    (some(name_column), some(formula_column)) = (
-      reader.names.find("name"),
-      reader.names.find("formula"),
-    ) else fail BadCatalog { rows: [BadRow { line: reader.line, problem: :missing_columns }] }
-
-    while reader.next() {
-      invariant if bad_rows.is_empty() {
-        1 + catalog.size() + csv.table_of(reader.remaining(), reader.separator_byte()).size
-          == rows_of(text).size
-      }
-
-      {
-        if has_rows_in_quotes(reader.row, separator) { fail Problem.rows_in_quotes }
-        catalog.add(unicode.trim(reader.row[name_column]), reader.row[formula_column].trim())
-      } catch problem {
-        bad_rows.push(BadRow { line: reader.line, problem })
-      }
-    }
-
-    // A header that took in every row may have any width, since no row is left to differ from it.
-    if is_header_wrapped and catalog.size() == 0 and bad_rows.is_empty() {
-      bad_rows.push(BadRow { line: header_line, problem: :rows_in_quotes })
-    }
-  } catch csv.ParseError(e) {
-    bad_rows.push(BadRow { line: e.line, problem: :bad_csv(e.kind) })
-  }
-
-  if not bad_rows.is_empty() { fail BadCatalog { rows: bad_rows } }
-  catalog
-}
-
-const built_in_text: Str = embed "compounds.csv"
-
-pub fn built_in() -> Catalog {
-  parse(built_in_text) catch _ { panic("the built-in catalog is valid") }
+  @formulas.push(formula)
 }
 
 pub fn Catalog.size(self) -> Size { @names.size }

@@ -8,6 +8,7 @@ import terminal
 import extra/prompt
 import extra/term_ui
 import ./catalog { Catalog }
+import ./catalog_file
 import ./commands { Command }
 import ./floors { Floor }
 import ./peak_file
@@ -51,9 +52,9 @@ fn read_text(path: Path) -> Text {
 }
 
 fn read_catalog(file: cli.File?) -> Catalog {
-  path = (file else return catalog.built_in()).path()
+  path = (file else return catalog_file.built_in()).path()
   text = read_text(path)
-  catalog.parse(text) catch e {
+  catalog_file.parse(text) catch e {
     fail Mistake { messages: e.rows.map(row => "{path}: {row}") }
   }
 }

@@ -37,7 +37,7 @@ pub fn refusal(input: Str) -> Text {
 
 // Returns a session for a test that needs no machine.
 pub fn shell_with(catalog_text: Str) -> Session {
-  Session(catalog.parse(catalog_text), Settings {
+  Session(catalog_file.parse(catalog_text), Settings {
     max_charge: 1,
     polarity: :positive,
     tolerance: 5,

@@ -1,3 +1,4 @@
+import ./catalog_file
 import ./model { Atoms }
 
 type SmallCount = Int where 0 <= it <= 3
@@ -16,7 +17,7 @@ test "the printed ions are the model's" (
   if text.is_empty() { return }
   polarity: Polarity = if is_positive { :positive } else { :negative }
   settings = Settings { max_charge: 1 + extra_charges, polarity, tolerance: 5, floor: :off }
-  var shell = Session(catalog.parse("name,formula\nSample,{text}"), settings)
+  var shell = Session(catalog_file.parse("name,formula\nSample,{text}"), settings)
   reply = shell.search("sample")
   printed = reply.lines()[3..].map(row => row.words().list())
 

@@ -1,4 +1,4 @@
-// Starting with --catalog. src/catalog.tests tries many more files, without the shell.
+// Starting with --catalog. src/catalog_file.tests tries many more files, without the shell.
 import server/scenarios { CommandResult, run_command }
 import ../main { output, with_files }
 

@@ -1,6 +1,6 @@
 // Finding a compound by its name, and picking it by its number.
 import server/scenarios { CommandResult, run_command }
-import ../catalog
+import ../catalog_file
 import ../main {
   gases_csv, output, refusal, reply_to, shell_with, small_csv, tab_offers, with_files,
 }
@@ -210,7 +210,7 @@ test "each name that Tab offers picks or offers its compound" (names: Names) {
     text.add("\"{name.map(piece => piece.text).join("")}\",C{at + 2}H4\n")
   }
 
-  _ = catalog.parse(text) catch _ { return }
+  _ = catalog_file.parse(text) catch _ { return }
   for at, name in tab_offers(shell_with(text), "") {
     if name.starts_with(":") { continue }  // That's a command.
 
