@@ -69,6 +69,36 @@ fn has_rows_in_quotes(cells: [Text], separator: csv.Separator) -> Bool {
   cells.any(cell => spans_lines(cell) and cell.split(separator).count() >= cells.size)
 }
 
+type Columns { name: Size, formula: Size }
+
+fn has_next_row(reader: csv.Reader) -> Bool {
+  var ahead = copy reader
+  ahead.next()
+}
+
+// Checks the header that the reader has just read, and finds the columns in it.
+fn read_header(edit reader: csv.Reader, separator: csv.Separator) -> Columns {
+  // Rows that run into the header would pass for more columns. Any others have too many cells.
+  if may_be_several_lines(reader.names.join(",")) { fail Problem.unusual_line_break }
+  if has_rows_in_quotes(reader.names, separator) { fail Problem.rows_in_quotes }
+
+  is_wrapped = reader.names.any(name => spans_lines(name))
+  reader.rename_columns(name => name.trim().lower_ascii())
+  columns = Columns {
+    name: reader.names.find("name") else fail Problem.missing_columns,
+    formula: reader.names.find("formula") else fail Problem.missing_columns,
+  }
+
+  // A header that took in every row may have any width, since no row is left to differ from it.
+  if is_wrapped and not has_next_row(reader) { fail Problem.rows_in_quotes }
+  columns
+}
+
+fn Columns.read_row(self, cells: [Text], separator: csv.Separator) -> Compound {
+  if has_rows_in_quotes(cells, separator) { fail Problem.rows_in_quotes }
+  read_compound(unicode.trim(cells[@name]), cells[@formula].trim())
+}
+
 spec fn rows_of(text: Str) -> List<List<List<u8>>> {
   csv.table_of(text.trim_prefix("\u{feff}").bytes, csv.guess_separator(text))
 }
@@ -82,23 +112,9 @@ pub fn parse(text: Str) -> Catalog {
   {
     separator = csv.guess_separator(text)
     var reader = csv.named_reader(text, separator)
-
-    // Rows that run into the header would pass for more columns. Any others have too many cells.
-    if may_be_several_lines(reader.names.join(",")) {
-      fail BadCatalog { rows: [BadRow { line: reader.line, problem: :unusual_line_break }] }
+    columns = read_header(edit reader, separator) catch Problem(problem) {
+      fail BadCatalog { rows: [BadRow { line: reader.line, problem }] }
     }
-
-    if has_rows_in_quotes(reader.names, separator) {
-      fail BadCatalog { rows: [BadRow { line: reader.line, problem: :rows_in_quotes }] }
-    }
-
-    header_line = reader.line
-    is_header_wrapped = reader.names.any(name => spans_lines(name))
-    reader.rename_columns(name => name.trim().lower_ascii())
-    (some(name_column), some(formula_column)) = (
-      reader.names.find("name"),
-      reader.names.find("formula"),
-    ) else fail BadCatalog { rows: [BadRow { line: reader.line, problem: :missing_columns }] }
 
     while reader.next() {
       invariant if bad_rows.is_empty() {
@@ -106,19 +122,9 @@ pub fn parse(text: Str) -> Catalog {
           == rows_of(text).size
       }
 
-      {
-        if has_rows_in_quotes(reader.row, separator) { fail Problem.rows_in_quotes }
-        compounds.add(
-          read_compound(unicode.trim(reader.row[name_column]), reader.row[formula_column].trim())
-        )
-      } catch problem {
+      compounds.add(columns.read_row(reader.row, separator)) catch problem {
         bad_rows.push(BadRow { line: reader.line, problem })
       }
-    }
-
-    // A header that took in every row may have any width, since no row is left to differ from it.
-    if is_header_wrapped and compounds.size() == 0 and bad_rows.is_empty() {
-      bad_rows.push(BadRow { line: header_line, problem: :rows_in_quotes })
     }
   } catch csv.ParseError(e) {
     bad_rows.push(BadRow { line: e.line, problem: :bad_csv(e.kind) })
