@@ -3,7 +3,7 @@ import csv
 import unicode
 import ./catalog { Catalog, Compound }
 import ./formula { FormulaError }
-import ./line_breaks { may_be_several_lines }
+import ./line_breaks { has_any_break, has_cr_or_lf, has_unusual_break }
 
 // A trimer of this many atoms of the heaviest element still fits in a Mass. Titin has 540,000.
 const max_atoms = 10_000_000
@@ -52,21 +52,17 @@ fn read_compound(name: Str, formula_text: Str) -> Compound {
   }
 
   if name.is_empty() { fail Problem.blank_name }
-  if name.has('\n') or name.has('\r') { fail Problem.line_break_in_name }
+  if has_cr_or_lf(name) { fail Problem.line_break_in_name }
   if placeholders.has(formula_text) { fail Problem.missing_formula(formula_text) }
   parsed = formula.parse(formula_text) catch e { fail Problem.bad_formula(e) }
   if parsed.terms.sum(term => i128(term.count)) > max_atoms { fail Problem.too_many_atoms }
   Compound { name, formula: parsed }
 }
 
-fn spans_lines(cell: Str) -> Bool {
-  cell.has('\n') or cell.has('\r') or may_be_several_lines(cell)
-}
-
 // Two stray quotes, such as ditto marks, make one cell of all that's between them. If the joined
 // row is as wide as the others, that cell has at least a whole row's separators.
 fn has_rows_in_quotes(cells: [Text], separator: csv.Separator) -> Bool {
-  cells.any(cell => spans_lines(cell) and cell.split(separator).count() >= cells.size)
+  cells.any(cell => has_any_break(cell) and cell.split(separator).count() >= cells.size)
 }
 
 type Columns { name: Size, formula: Size }
@@ -79,10 +75,10 @@ fn has_next_row(reader: csv.Reader) -> Bool {
 // Checks the header that the reader has just read, and finds the columns in it.
 fn read_header(edit reader: csv.Reader, separator: csv.Separator) -> Columns {
   // Rows that run into the header would pass for more columns. Any others have too many cells.
-  if may_be_several_lines(reader.names.join(",")) { fail Problem.unusual_line_break }
+  if has_unusual_break(reader.names.join(",")) { fail Problem.unusual_line_break }
   if has_rows_in_quotes(reader.names, separator) { fail Problem.rows_in_quotes }
 
-  is_wrapped = reader.names.any(name => spans_lines(name))
+  is_wrapped = reader.names.any(name => has_any_break(name))
   reader.rename_columns(name => name.trim().lower_ascii())
   columns = Columns {
     name: reader.names.find("name") else fail Problem.missing_columns,

@@ -2,7 +2,7 @@
 import csv
 import ./elements { Mass }
 import ./ions { Mz }
-import ./line_breaks { may_be_several_lines }
+import ./line_breaks { has_unusual_break }
 import ./peaks { Peak, PeakList }
 
 part peak_guesses, proofs/peak_file
@@ -117,7 +117,7 @@ fn has_cells(line: Str) -> Bool { not line.is_blank() and not is_comment(line) }
 
 // Returns none for a blank line or a comment.
 fn Layout.read_line(self, line: Str, number: Int) -> Peak? {
-  if may_be_several_lines(line) { fail Problem.unusual_line_break }
+  if has_unusual_break(line) { fail Problem.unusual_line_break }
   if has_cells(line) { return @read_peak(line, number) }
   if is_comment(line) and @may_be_peak(line) { fail Problem.comment_or_peak }
   none
@@ -153,7 +153,7 @@ fn find_first_row(lines: [Str]) -> Size? {
   claim if succeeds { result == lines.find_where(is_row) }
 
   for at, line in lines {
-    if may_be_several_lines(line) { fail BadLine { line: at + 1, problem: :unusual_line_break } }
+    if has_unusual_break(line) { fail BadLine { line: at + 1, problem: :unusual_line_break } }
     if has_cells(line) { return at }
   }
 
