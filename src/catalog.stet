@@ -47,7 +47,7 @@ pub fn Catalog.named(self, typed: Str) -> List<Compound> {
 }
 
 // `best` is the first few of `total` matches.
-pub data Matches { best: List<Compound>, total: Size }
+pub data SearchResult { best: List<Compound>, total: Size }
 
 // Returns the positions of the names that have the typed letters in order, with the best first.
 fn Catalog.ranked(self, typed: Str) -> List<Size> {
@@ -55,13 +55,16 @@ fn Catalog.ranked(self, typed: Str) -> List<Size> {
   fuzzy.query(unicode.lower(typed)).best_match_indexes(@names, @names.size)
 }
 
-pub fn Catalog.search(self, typed: Str, max_results: Size) -> Matches {
+pub fn Catalog.search(self, typed: Str, max_results: Size) -> SearchResult {
   // Every match is counted, and is only left out if there's no more room after better ones.
   claim result.total == @ranked(typed).size and result.best.size == min(result.total, max_results)
   claim every place, compound in result.best { compound == @compound(@ranked(typed)[place]) }
 
   ranked = @ranked(typed)
-  Matches { best: ranked.first_items(max_results).map(at => @compound(at)), total: ranked.size }
+  SearchResult {
+    best: ranked.first_items(max_results).map(at => @compound(at)),
+    total: ranked.size,
+  }
 }
 
 pub fn Catalog.matching_names(self, typed: Str) -> List<Text> {

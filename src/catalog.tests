@@ -3,19 +3,19 @@ import ./catalog_file { built_in, parse }
 fn names(compounds: [Compound]) -> List<Text> { compounds.map(compound => compound.name) }
 
 test "part of a name finds it, in any case" {
-  matches = built_in().search(each("caff", "CAFF", " cAff "), 10)
-  expect names(matches.best) == ["Caffeine", "Caffeine-d9", "Caffeic acid"]
+  found = built_in().search(each("caff", "CAFF", " cAff "), 10)
+  expect names(found.best) == ["Caffeine", "Caffeine-d9", "Caffeic acid"]
 }
 
 test "letters may be skipped, and words may be in any order" {
   expect names(built_in().search("trptphn", 10).best) == ["Tryptophan"]
   expect names(built_in().search("acid citr", 10).best) == ["Citric acid"]
-  expect built_in().search("zzz", 10) == Matches { best: [], total: 0 }
+  expect built_in().search("zzz", 10) == SearchResult { best: [], total: 0 }
 }
 
 test "matches that aren't returned are still counted" {
-  matches = built_in().search("adenosine", 2)
-  expect matches.best.size == 2 and matches.total == 4
+  found = built_in().search("adenosine", 2)
+  expect found.best.size == 2 and found.total == 4
 }
 
 test "names needn't be ASCII" {

@@ -19,8 +19,8 @@ fn evidence(heavier: Mz?, peak: Peak, observed: PeakList, tolerance: Tolerance) 
   if observed.has_other_hit(peak, mz, tolerance) { :confirmed } else { :unconfirmed }
 }
 
-// Returns the hits of the ion itself, each with its evidence.
-pub fn hits(ion: Ion, observed: PeakList, tolerance: Tolerance) -> List<Match> {
+// Returns a match for each hit of the ion itself.
+pub fn own_matches(ion: Ion, observed: PeakList, tolerance: Tolerance) -> List<Match> {
   claim result.map(found => found.hit) == observed.hits(ion.mz, tolerance)
   claim every found in result {
     found.expected == ion.mz
@@ -51,8 +51,8 @@ pub spec fn is_in_pair(peak: Peak, ion: Ion, observed: PeakList, tolerance: Tole
         and observed.is_other_within(peak, ion.mz, tolerance)))
 }
 
-// Returns the hits of the ion's M+1 for which another peak is the ion itself.
-fn m_plus_one_hits(ion: Ion, observed: PeakList, tolerance: Tolerance) -> List<Match> {
+// Returns a match for each hit of the ion's M+1, if another peak is the ion itself.
+fn m_plus_one_matches(ion: Ion, observed: PeakList, tolerance: Tolerance) -> List<Match> {
   claim every found in result {
     found.evidence == :m_plus_one and found.expected == ion.m_plus_one()
   }
@@ -70,7 +70,8 @@ fn m_plus_one_hits(ion: Ion, observed: PeakList, tolerance: Tolerance) -> List<M
 }
 
 pub fn matches(ion: Ion, observed: PeakList, tolerance: Tolerance) -> List<Match> {
-  claim result == hits(ion, observed, tolerance) + m_plus_one_hits(ion, observed, tolerance)
+  claim result
+    == own_matches(ion, observed, tolerance) + m_plus_one_matches(ion, observed, tolerance)
 
   claim every found in result { observed.peaks.has(found.hit.peak) }
 
@@ -81,9 +82,9 @@ pub fn matches(ion: Ion, observed: PeakList, tolerance: Tolerance) -> List<Match
     }
   }
 
-  own = hits(ion, observed, tolerance)
+  own = own_matches(ion, observed, tolerance)
 
   // Most ions have no hit, and so can have no M+1.
   if own.is_empty() { return own }
-  own + m_plus_one_hits(ion, observed, tolerance)
+  own + m_plus_one_matches(ion, observed, tolerance)
 }

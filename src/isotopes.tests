@@ -13,7 +13,7 @@ fn ion_of(compound: Str, label: Str) -> Ion {
 
 // Returns the evidence for the peak on the first line.
 fn first_evidence(ion: Ion, peak_text: Str, tolerance: Tolerance = 5) -> Evidence {
-  found = hits(ion, peak_file.parse(peak_text), tolerance)
+  found = own_matches(ion, peak_file.parse(peak_text), tolerance)
   found.first_where(each => each.hit.peak.line == 1)?.evidence else panic("it should be a hit")
 }
 

@@ -3,7 +3,7 @@ import csv
 import printf
 import unicode
 import ./annotation { AnnotatedPeak, Explanation }
-import ./catalog { Compound, Matches }
+import ./catalog { Compound, SearchResult }
 import ./composition { Composition }
 import ./elements { Mass }
 import ./floors { SiftedPeaks }
@@ -26,13 +26,13 @@ fn mass_text(mass: Mass) -> Text {
   shown.text()
 }
 
-pub fn choices(matches: Matches) -> Text {
+pub fn choices(found: SearchResult) -> Text {
   var rows = List<List<Text>>()
-  for at, compound in matches.best {
+  for at, compound in found.best {
     rows.push(["{at + 1}", compound.name, compound.formula.write()])
   }
 
-  hidden = matches.total - matches.best.size
+  hidden = found.total - found.best.size
   advice = if hidden > 0 {
     ", or more of the name to see the other {hidden.with_commas()}"
   } else {
@@ -80,7 +80,7 @@ fn hit_cells(found: Match) -> List<Text> {
 // There's a row for each pair of an ion and a peak, since either may match several of the other.
 fn hit_rows(expected: [Ion], observed: PeakList, tolerance: Tolerance) -> List<List<Text>> {
   claim result == expected.flat_map(ion => {
-    isotopes.hits(ion, observed, tolerance).map(found => ion_cells(ion) + hit_cells(found))
+    isotopes.own_matches(ion, observed, tolerance).map(found => ion_cells(ion) + hit_cells(found))
   })
 
   // There are as many rows as there are pairs within the tolerance.
@@ -90,7 +90,7 @@ fn hit_rows(expected: [Ion], observed: PeakList, tolerance: Tolerance) -> List<L
 
   var rows = List<List<Text>>()
   for ion in expected {
-    for found in isotopes.hits(ion, observed, tolerance) {
+    for found in isotopes.own_matches(ion, observed, tolerance) {
       rows.push(ion_cells(ion) + hit_cells(found))
     }
   }

@@ -105,15 +105,15 @@ fn Session.search(edit self, typed: Str) -> Text {
   named = @catalog.named(typed)
   if named is [only] { return @pick(only) }
 
-  matches = if named.is_empty() {
+  found = if named.is_empty() {
     @catalog.search(typed, max_choices)
   } else {
-    catalog.Matches { best: named, total: named.size }
+    catalog.SearchResult { best: named, total: named.size }
   }
 
-  if matches.best.is_empty() { fail Refusal.no_match(typed) }
-  @choices = matches.best
-  report.choices(matches)
+  if found.best.is_empty() { fail Refusal.no_match(typed) }
+  @choices = found.best
+  report.choices(found)
 }
 
 // Tab offers every match, since it fills in the prefix that they share. With only the best few,
@@ -135,7 +135,7 @@ fn Session.choose(edit self, number: Int) -> Text {
 
 fn Session.pick(edit self, compound: Compound) -> Text {
   @picked = compound
-  @report(compound, :both)
+  @show_compound(compound, :both)
 }
 
 pub fn Session.set_charge(edit self, max_charge: ChargeLimit) -> Text {
@@ -156,7 +156,7 @@ pub fn Session.set_mode(edit self, polarity: Polarity) -> Text {
 
 fn Session.after_new_ions(self, news: Str) -> Text {
   compound = @picked else return news
-  news + @report(compound, :both)
+  news + @show_compound(compound, :both)
 }
 
 pub fn Session.set_tolerance(edit self, tolerance: Tolerance) -> Text {
@@ -203,13 +203,15 @@ pub fn Session.unload(edit self) -> Text {
 
 fn Session.after_new_hits(self, news: Str) -> Text {
   if @picked is some(compound) and @loaded is not none {
-    news + @report(compound, :hits)
+    news + @show_compound(compound, :hits)
   } else {
     news
   }
 }
 
-pub fn Session.show_ions(self) -> Text { @report(@picked else fail Refusal.no_compound, :ions) }
+pub fn Session.show_ions(self) -> Text {
+  @show_compound(@picked else fail Refusal.no_compound, :ions)
+}
 
 pub fn Session.show_hits(self) -> Text {
   claim succeeds == (@picked is not none and @loaded is not none)
@@ -217,7 +219,7 @@ pub fn Session.show_hits(self) -> Text {
 
   compound = @picked else fail Refusal.no_compound
   if @loaded is none { fail Refusal.no_peaks }
-  @report(compound, :hits)
+  @show_compound(compound, :hits)
 }
 
 fn Session.annotate(self, sifted: SiftedPeaks) -> List<AnnotatedPeak> {
@@ -254,7 +256,7 @@ pub fn Session.annotation_csv(self) -> report.CsvFile {
 type Tables = ions | hits | both
 
 // The hits come last, so that they stay on the screen. They're left out if no peaks are loaded.
-fn Session.report(self, compound: Compound, tables: Tables) -> Text {
+fn Session.show_compound(self, compound: Compound, tables: Tables) -> Text {
   claim if @picked == compound and tables is not :ions { @has_hits_shown(result) }
 
   Settings { max_charge, polarity, tolerance, .. } = @settings
