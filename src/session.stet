@@ -143,7 +143,7 @@ pub fn Session.set_charge(edit self, max_charge: ChargeLimit) -> Text {
   claim @has_hits_shown(result)
 
   @settings.max_charge = max_charge
-  @after_new_ions("The highest charge is {max_charge}.\n")
+  @after_change("The highest charge is {max_charge}.\n", :both)
 }
 
 pub fn Session.set_mode(edit self, polarity: Polarity) -> Text {
@@ -151,12 +151,7 @@ pub fn Session.set_mode(edit self, polarity: Polarity) -> Text {
   claim @has_hits_shown(result)
 
   @settings.polarity = polarity
-  @after_new_ions("The mode is {polarity.name}.\n")
-}
-
-fn Session.after_new_ions(self, news: Str) -> Text {
-  compound = @picked else return news
-  news + @show_compound(compound, :both)
+  @after_change("The mode is {polarity.name}.\n", :both)
 }
 
 pub fn Session.set_tolerance(edit self, tolerance: Tolerance) -> Text {
@@ -164,7 +159,7 @@ pub fn Session.set_tolerance(edit self, tolerance: Tolerance) -> Text {
   claim @has_hits_shown(result)
 
   @settings.tolerance = tolerance
-  @after_new_hits("The tolerance is {report.tolerance_text(tolerance)}.\n")
+  @after_change("The tolerance is {report.tolerance_text(tolerance)}.\n", :hits)
 }
 
 pub fn Session.set_floor(edit self, floor: Floor) -> Text {
@@ -180,7 +175,7 @@ pub fn Session.set_floor(edit self, floor: Floor) -> Text {
 
   @settings.floor = floor
   if edit @loaded is some(loaded) { loaded.sifted = SiftedPeaks(loaded.sifted.all, floor) }
-  @after_new_hits("The floor is {floor}.\n")
+  @after_change("The floor is {floor}.\n", :hits)
 }
 
 pub fn Session.load(edit self, file_name: Str, take observed: PeakList) -> Text {
@@ -191,7 +186,7 @@ pub fn Session.load(edit self, file_name: Str, take observed: PeakList) -> Text 
   name = printf.replace_control_chars(file_name)
   news = "Loaded {observed.peaks.size.with_noun("peak", "peaks")} from {name}.\n"
   @loaded = LoadedPeaks { name, sifted: SiftedPeaks(Frozen.of(observed), @settings.floor) }
-  @after_new_hits(news)
+  @after_change(news, :hits)
 }
 
 pub fn Session.unload(edit self) -> Text {
@@ -199,14 +194,6 @@ pub fn Session.unload(edit self) -> Text {
 
   loaded = @loaded.take() else fail Refusal.no_peaks
   "Unloaded {loaded.name}.\n"
-}
-
-fn Session.after_new_hits(self, news: Str) -> Text {
-  if @picked is some(compound) and @loaded is not none {
-    news + @show_compound(compound, :hits)
-  } else {
-    news
-  }
 }
 
 pub fn Session.show_ions(self) -> Text {
@@ -254,6 +241,13 @@ pub fn Session.annotation_csv(self) -> report.CsvFile {
 }
 
 type Tables = ions | hits | both
+
+// Returns the news of a change, and then the tables that it affects, if there are any to show.
+fn Session.after_change(self, news: Str, affected: Tables) -> Text {
+  compound = @picked else return news
+  if affected is :hits and @loaded is none { return news }
+  news + @show_compound(compound, affected)
+}
 
 // The hits come last, so that they stay on the screen. They're left out if no peaks are loaded.
 fn Session.show_compound(self, compound: Compound, tables: Tables) -> Text {
