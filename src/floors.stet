@@ -65,6 +65,9 @@ pub fn SiftedPeaks.ignored_count(self) -> Int {
   @all.peaks.size - @kept.peaks.size
 }
 
+// A peak list as the shell holds it, with the name that replies call it by.
+pub data LoadedPeaks { name: Text, sifted: SiftedPeaks }
+
 // A peak under my floor is never a hit, and no other peak within my tolerance is missed.
 pub proof fn hits_are_not_ignored(sifted: SiftedPeaks, expected: Mz, tolerance: Tolerance) {
   claim sifted.kept.hits(expected, tolerance).map(hit => hit.peak)

@@ -6,7 +6,7 @@ import ./annotation { AnnotatedPeak, Explanation }
 import ./catalog { Compound, SearchResult }
 import ./composition { Composition }
 import ./elements { Mass }
-import ./floors { SiftedPeaks }
+import ./floors { LoadedPeaks, SiftedPeaks }
 import ./formula
 import ./ions { Ion }
 import ./isotopes { Match }
@@ -98,15 +98,20 @@ fn hit_rows(expected: [Ion], observed: PeakList, tolerance: Tolerance) -> List<L
   rows
 }
 
+// Returns the part of a line of counts that says what was searched.
+fn scope_text(loaded: LoadedPeaks, tolerance: Tolerance) -> Text {
+  "within {tolerance_text(tolerance)} in {loaded.name}"
+}
+
 // Returns the end of a line of counts.
 fn ignored_text(sifted: SiftedPeaks) -> Text {
   if sifted.floor is :off { return "" }
   ", ignoring {sifted.ignored_count().with_noun("peak", "peaks")} under {sifted.floor}"
 }
 
-fn hit_summary(hit_count: Int, sifted: SiftedPeaks, tolerance: Tolerance, source: Str) -> Text {
-  "{hit_count.with_noun("hit", "hits")} within {tolerance_text(tolerance)} in {source}"
-    + "{ignored_text(sifted)}\n"
+fn hit_summary(hit_count: Int, loaded: LoadedPeaks, tolerance: Tolerance) -> Text {
+  "{hit_count.with_noun("hit", "hits")} {scope_text(loaded, tolerance)}"
+    + "{ignored_text(loaded.sifted)}\n"
 }
 
 fn format_hits(take rows: List<List<Text>>) -> Text {
@@ -114,15 +119,15 @@ fn format_hits(take rows: List<List<Text>>) -> Text {
   unicode.format_table(rows, [:left, :left, :right, :right, :right, :right, :left])
 }
 
-pub fn hit_table(expected: [Ion], sifted: SiftedPeaks, tolerance: Tolerance, source: Str) -> Text {
-  claim if hit_rows(expected, sifted.kept.value, tolerance) returns rows {
+pub fn hit_table(expected: [Ion], loaded: LoadedPeaks, tolerance: Tolerance) -> Text {
+  claim if hit_rows(expected, loaded.sifted.kept.value, tolerance) returns rows {
     result
-      == hit_summary(rows.size, sifted, tolerance, source)
+      == hit_summary(rows.size, loaded, tolerance)
         + if rows.size > 0 { format_hits(rows) } else { "" }
   }
 
-  rows = hit_rows(expected, sifted.kept.value, tolerance)
-  summary = hit_summary(rows.size, sifted, tolerance, source)
+  rows = hit_rows(expected, loaded.sifted.kept.value, tolerance)
+  summary = hit_summary(rows.size, loaded, tolerance)
   if rows.is_empty() { return summary }
   summary + format_hits(rows)
 }
@@ -166,20 +171,16 @@ fn explained_rows(annotated: AnnotatedPeak) -> List<List<Text>> {
   )
 }
 
-fn annotation_summary(
-  run: [AnnotatedPeak],
-  sifted: SiftedPeaks,
-  tolerance: Tolerance,
-  source: Str,
-) -> Text {
+fn annotation_summary(run: [AnnotatedPeak], loaded: LoadedPeaks, tolerance: Tolerance) -> Text {
+  kept = loaded.sifted.kept.peaks.size
   explained = run.count(annotated => not annotated.explanations.is_empty())
   with_carbon_13 = run.count(annotated => {
     annotated.explanations.any(explanation => explanation.found.evidence.has_carbon_13)
   })
 
-  "{explained.with_commas()} of {sifted.kept.peaks.size.with_noun("peak", "peaks")} explained "
-    + "within {tolerance_text(tolerance)} in {source}, {with_carbon_13.with_commas()} with 13C"
-    + "{ignored_text(sifted)}\n"
+  "{explained.with_commas()} of {kept.with_noun("peak", "peaks")} explained "
+    + "{scope_text(loaded, tolerance)}, {with_carbon_13.with_commas()} with 13C"
+    + "{ignored_text(loaded.sifted)}\n"
 }
 
 fn format_annotation(take rows: List<List<Text>>) -> Text {
@@ -187,20 +188,15 @@ fn format_annotation(take rows: List<List<Text>>) -> Text {
   unicode.format_table(rows, [:right, :right, :right, :left, :left, :left, :right, :right, :left])
 }
 
-pub fn annotation_table(
-  run: [AnnotatedPeak],
-  sifted: SiftedPeaks,
-  tolerance: Tolerance,
-  source: Str,
-) -> Text {
+pub fn annotation_table(run: [AnnotatedPeak], loaded: LoadedPeaks, tolerance: Tolerance) -> Text {
   claim if run.flat_map(annotated => explained_rows(annotated)) returns rows {
     result
       == (if rows.size > 0 { format_annotation(rows) } else { "" })
-        + annotation_summary(run, sifted, tolerance, source)
+        + annotation_summary(run, loaded, tolerance)
   }
 
   rows = run.flat_map(annotated => explained_rows(annotated))
-  summary = annotation_summary(run, sifted, tolerance, source)
+  summary = annotation_summary(run, loaded, tolerance)
   if rows.is_empty() { return summary }
   format_annotation(rows) + summary
 }

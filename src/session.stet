@@ -4,7 +4,7 @@ import unicode
 import ./annotation { AnnotatedPeak }
 import ./catalog { Catalog, Compound }
 import ./composition { Composition }
-import ./floors { Floor, SiftedPeaks }
+import ./floors { Floor, LoadedPeaks, SiftedPeaks }
 import ./ions
 import ./peaks { PeakList, Tolerance }
 import ./recipes { ChargeLimit, Polarity }
@@ -22,8 +22,6 @@ pub data Settings {
   tolerance: Tolerance,
   floor: Floor,
 }
-
-type LoadedPeaks { name: Text, sifted: SiftedPeaks }
 
 pub type Session {
   catalog: Catalog,
@@ -54,7 +52,7 @@ spec fn Session.has_hits_shown(self, reply: [u8]) -> Bool {
   (some(compound), some(loaded)) = (@picked, @loaded) else return true
   expected =
     ions.expected(Composition.of(compound.formula), @settings.max_charge, @settings.polarity)
-  reply.ends_with(report.hit_table(expected, loaded.sifted, @settings.tolerance, loaded.name))
+  reply.ends_with(report.hit_table(expected, loaded, @settings.tolerance))
 }
 
 pub fn Session.new(take catalog: Catalog, settings: Settings) -> Session {
@@ -209,35 +207,30 @@ pub fn Session.show_hits(self) -> Text {
   @show_compound(compound, :hits)
 }
 
-fn Session.annotate(self, sifted: SiftedPeaks) -> List<AnnotatedPeak> {
+fn Session.annotate(self, loaded: LoadedPeaks) -> List<AnnotatedPeak> {
   annotation.annotate(
-    @catalog, @settings.max_charge, @settings.polarity, sifted, @settings.tolerance,
+    @catalog, @settings.max_charge, @settings.polarity, loaded.sifted, @settings.tolerance,
   )
 }
 
 pub fn Session.show_annotation(self) -> Text {
   claim succeeds == (@loaded is not none)
   claim if succeeds and @loaded is some(loaded) {
-    result == report.annotation_table(
-      @annotate(loaded.sifted),
-      loaded.sifted,
-      @settings.tolerance,
-      loaded.name,
-    )
+    result == report.annotation_table(@annotate(loaded), loaded, @settings.tolerance)
   }
 
   loaded = @loaded else fail Refusal.no_peaks
-  report.annotation_table(@annotate(loaded.sifted), loaded.sifted, @settings.tolerance, loaded.name)
+  report.annotation_table(@annotate(loaded), loaded, @settings.tolerance)
 }
 
 pub fn Session.annotation_csv(self) -> report.CsvFile {
   claim succeeds == (@loaded is not none)
   claim if succeeds and @loaded is some(loaded) {
-    result == report.annotation_csv(@annotate(loaded.sifted))
+    result == report.annotation_csv(@annotate(loaded))
   }
 
   loaded = @loaded else fail Refusal.no_peaks
-  report.annotation_csv(@annotate(loaded.sifted))
+  report.annotation_csv(@annotate(loaded))
 }
 
 type Tables = ions | hits | both
@@ -262,7 +255,7 @@ fn Session.show_compound(self, compound: Compound, tables: Tables) -> Text {
   if tables is :ions | :both { text.add(report.ion_table(expected)) }
   if tables is :hits | :both and @loaded is some(loaded) {
     if tables is :both { text.add("\n") }
-    text.add(report.hit_table(expected, loaded.sifted, tolerance, loaded.name))
+    text.add(report.hit_table(expected, loaded, tolerance))
   }
 
   text
