@@ -99,16 +99,16 @@ test "rows that are split by another kind of line break are refused" {
     == ["line 2: {csv.ErrorKind.wrong_cell_count.message()}"]
 }
 
-test "two stray quotes don't hide the rows between them" {
-  text =
-    each("name,formula,vendor\nA,H2O,\"\nB,CO2,\"\n", "name,formula\n\"A,H2O\nB,CO2\nC\",CH4\n")
-  expect problems(text)
-    == ["line 2: a quote takes in the next rows: remove it, or keep the cell on one line"]
-}
+const rows_in_quotes =
+  "line 2: a quote takes in the next rows: remove it, or keep the cell on one line"
 
-test "stray quotes are noticed even if there's no valid formula between them" {
-  expect problems("name,source,formula\nCholine,\",C5H14NO+\nCaffeine,\",C8H10N4O2\n")
-    == ["line 2: a quote takes in the next rows: remove it, or keep the cell on one line"]
+test "two stray quotes don't hide the rows between them" {
+  text = each(
+    "name,formula,vendor\nA,H2O,\"\nB,CO2,\"\n",
+    "name,formula\n\"A,H2O\nB,CO2\nC\",CH4\n",
+    "name,source,formula\nCholine,\",C5H14NO+\nCaffeine,\",C8H10N4O2\n",
+  )
+  expect problems(text) == [rows_in_quotes]
 }
 
 test "stray quotes never lose a compound, or give it another's formula" {
@@ -177,8 +177,7 @@ test "a note loads, unless it has several lines and as many separators as a row"
   if is_one_line or note.count(separator) < header.count(separator) {
     expect names(parse(text)) == ["Water"]
   } else {
-    expect problems(text)
-      == ["line 2: a quote takes in the next rows: remove it, or keep the cell on one line"]
+    expect problems(text) == [rows_in_quotes]
   }
 }
 
@@ -190,8 +189,7 @@ test "a note may have several lines" {
 test "a column's name may have several lines, unless it leaves no rows" {
   expect names(parse("name,formula,\"vendor's\nnote\"\nWater,H2O,")) == ["Water"]
   expect names(parse("name,formula,note\n")) == []
-  expect problems("\nname,formula,\"note\nWater,H2O,wet\nArgon\",Ar,dry\n")
-    == ["line 2: a quote takes in the next rows: remove it, or keep the cell on one line"]
+  expect problems("\nname,formula,\"note\nWater,H2O,wet\nArgon\",Ar,dry\n") == [rows_in_quotes]
 }
 
 test "any rows are read or refused without a panic" (rows: Text) {

@@ -84,13 +84,11 @@ test "names may have quotes and units, if spaces don't split them" {
   expect parse(text).peaks == [Peak { line: 2, mz: 195.0877, intensity: "15000" }]
 }
 
-test "a header that starts with # doesn't let another column pass for the m/z" {
-  text = each("#\tm/z\n1\t195.0877\n", "# rt,mz\n3.2,195.0877\n", "#intensity mz\n1000 195.0877\n")
-  expect parse(text) fails BadLine { line: 2, problem: :header_in_comment }
-}
-
 test "a comment that ends in m/z stops two columns with no header from loading" {
   (line, text) = each(
+    (2, "#\tm/z\n1\t195.0877\n"),
+    (2, "# rt,mz\n3.2,195.0877\n"),
+    (2, "#intensity mz\n1000 195.0877\n"),
     (2, "# \"rt\",\"mz\"\n3.2,195.0877\n"),
     (2, "#\trt\tmz\n3.2\t195.0877\n"),
     (3, "# rt\tMZ\t\n# QC 1\n3.2\t195.0877\n"),
@@ -243,11 +241,15 @@ test "the m/z is read from the column that the file calls so, or the file is ref
   between_cells = each(" ", "\t", ",")
   header = mark + names.join(between_names)
 
-  is_plain = not header.has('#') and between_names == between_cells
-  note = each("# sorted by m/z", "# m/z is sorted")
-  is_in_usual_order = mark != "" and names[0] == "mz" and not note.ends_with("m/z")
+  // A note that ends in m/z could itself be a header that puts the m/z second.
+  (note, may_be_header) = each(("# sorted by m/z", true), ("# m/z is sorted", false))
+
+  // With its header in a comment, the list has none. Then it has to load if the m/z is first, as
+  // it's taken to be, and no other comment puts that in doubt.
+  has_plain_header = not header.has('#') and between_names == between_cells
+  needs_no_header = mark != "" and names[0] == "mz" and not may_be_header
   found = parse("# run 7\n{header}\n{note}\n{cells.join(between_cells)}") catch _ {
-    expect not is_plain and not is_in_usual_order
+    expect not has_plain_header and not needs_no_header
     return
   }
 
