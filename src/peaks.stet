@@ -47,19 +47,15 @@ pub spec fn is_error_of(error: Ppm, observed: Mz, expected: Mz) -> Bool {
 
 // Returns every peak within the tolerance, lowest m/z first.
 pub fn PeakList.hits(self, expected: Mz, tolerance: Tolerance) -> List<Hit> {
+  // Each peak within the tolerance is there once, even if another is just like it, and no other is.
+  claim result.map(hit => hit.peak)
+    == @peaks.filter(peak => is_within(peak.mz, expected, tolerance))
+
+  // This follows from the claim above, but without it the proof of `isotopes.m_plus_one_matches`
+  // takes a long search.
   claim every hit in result {
     @peaks.has(hit.peak) and is_within(hit.peak.mz, expected, tolerance)
   }
-
-  claim every peak in @peaks {
-    if is_within(peak.mz, expected, tolerance) {
-      any hit in result { hit.peak == peak }
-    }
-  }
-
-  // Each of them is there once, even if another peak is just like it.
-  claim result.map(hit => hit.peak)
-    == @peaks.filter(peak => is_within(peak.mz, expected, tolerance))
 
   claim every hit in result { is_error_of(hit.error, hit.peak.mz, expected) }
 
