@@ -48,6 +48,7 @@ These are the rules that neither SPEC.md nor README.md gives.
 - A name that starts with a colon is found by the rest of it.
 - A new charge or mode shows the picked compound's ions again, and not just its hits.
 - `:load` and `:save` take the rest of the line as the path, with no quotes and no `~`.
+- At a terminal with no cursor control, a refused line makes the exit code 1, as it does in a script.
 - Counts in replies have commas, as in `20,000 peaks`. Line numbers don't.
 
 ### Reading files
